@@ -1,0 +1,13 @@
+# Notes
+
+## Open questions
+- **What does a join do with a missing part?** SPEC.md doesn't say. It's left out along with its separator, so that someone with no middle name still has a name.
+- **What happens to a record that can't be converted,** such as one with text in a scaled field? Converting it fails. It's no match, so the screen may either pass it or exclude it.
+- **Does `not` match a record that lacks the field?** Yes. Every test is false of a missing field, so its negation is true. SQL differs here.
+
+## Rules that must always hold
+1. The screen never excludes a record that would match once it's converted.
+2. The screen and then the remainder find exactly the records that my condition finds after conversion.
+3. A bound on a rounded number includes every old value that rounds into range, and no other.
+4. Simplifying a condition never changes which records match it.
+5. Conversion gives each field the value that my mapping describes, or fails. It never wraps or guesses.
