@@ -1,0 +1,36 @@
+// Conditions on a record, and what it means for one to hold.
+
+import ./value { Record, Test, passes }
+
+pub type Condition =
+  | field(Text, Test)
+  | negated(Condition)
+  | all_of(List<Condition>)
+  | any_of(List<Condition>)
+
+// Returns the condition that every record matches, or the one that none does.
+pub fn Condition.constant(answer: Bool) -> Condition {
+  claim every record: Record { holds(result, record) == answer }
+
+  if answer { :all_of([]) } else { :any_of([]) }
+}
+
+pub fn Condition.matches(self, record: Record) -> Bool {
+  claim result == holds(self, record)
+
+  match self {
+    :field(name, test) => record.get(name) is some(value) and test.accepts(value)
+    :negated(inner) => not inner.matches(record)
+    :all_of(parts) => parts.all(part => part.matches(record))
+    :any_of(parts) => parts.any(part => part.matches(record))
+  }
+}
+
+pub spec fn holds(condition: Condition, record: Record) -> Bool {
+  match condition {
+    :field(name, test) => passes(test, record.get(name))
+    :negated(inner) => not holds(inner, record)
+    :all_of(parts) => every part in parts { holds(part, record) }
+    :any_of(parts) => any part in parts { holds(part, record) }
+  }
+}

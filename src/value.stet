@@ -1,0 +1,50 @@
+// The values that a record holds, and the tests that can be made of one.
+
+pub type Value = whole(Int) | text(Text) | flag(Bool)
+
+// A field that has no value is left out.
+pub type Record = Map<Text, Value>
+
+// Text is compared byte by byte. `between` includes both ends, and an end that's at Int's limit is
+// an open one.
+pub type Test =
+  | present
+  | one_of(Set<Value>)
+  | between(Int, Int)
+  | starts_with(Text)
+  | ends_with(Text)
+  | contains(Text)
+  | sorts_from(Text)
+  | sorts_before(Text)
+
+pub fn Test.equal_to(take value: Value) -> Test { :one_of(Set.of([value])) }
+
+// No test accepts a missing value, or one of another kind than it asks about.
+pub fn Test.accepts(self, value: Value) -> Bool {
+  claim result == passes(self, value)
+
+  match self {
+    :present => true
+    :one_of(values) => values.has(value)
+    :between(low, high) => value is :whole(number) and low <= number <= high
+    :starts_with(prefix) => value is :text(text) and text.starts_with(prefix)
+    :ends_with(suffix) => value is :text(text) and text.ends_with(suffix)
+    :contains(part) => value is :text(text) and text.contains(part)
+    :sorts_from(bound) => value is :text(text) and text >= bound
+    :sorts_before(bound) => value is :text(text) and text < bound
+  }
+}
+
+pub spec fn passes(test: Test, found: Value?) -> Bool {
+  value = found else return false
+  match test {
+    :present => true
+    :one_of(values) => values.has(value)
+    :between(low, high) => value is :whole(number) and low <= number <= high
+    :starts_with(prefix) => value is :text(text) and text.starts_with(prefix)
+    :ends_with(suffix) => value is :text(text) and text.ends_with(suffix)
+    :contains(part) => value is :text(text) and text.contains(part)
+    :sorts_from(bound) => value is :text(text) and text >= bound
+    :sorts_before(bound) => value is :text(text) and text < bound
+  }
+}
