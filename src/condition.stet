@@ -34,3 +34,22 @@ pub spec fn holds(condition: Condition, record: Record) -> Bool {
     :any_of(parts) => any part in parts { holds(part, record) }
   }
 }
+
+// The text is for people to read. Nothing parses it, and field names aren't escaped.
+pub Condition is Shown {
+  fn text(self) -> Text {
+    match self {
+      :field(name, test) => "{name} {test}"
+      :negated(:field(name, :present)) => "{name} is missing"
+      :negated(inner) => "not {inner.operand_text()}"
+      :all_of([]) => "always"
+      :any_of([]) => "never"
+      :all_of(parts) => parts.map(part => part.operand_text()).join(" and ")
+      :any_of(parts) => parts.map(part => part.operand_text()).join(" or ")
+    }
+  }
+}
+
+fn Condition.operand_text(self) -> Text {
+  if self is :all_of([_, ..]) | :any_of([_, ..]) { "({self})" } else { "{self}" }
+}

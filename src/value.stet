@@ -1,6 +1,18 @@
 // The values that a record holds, and the tests that can be made of one.
 
+import json
+
 pub type Value = whole(Int) | text(Text) | flag(Bool)
+
+pub Value is Shown {
+  fn text(self) -> Text {
+    match self {
+      :whole(number) => "{number}"
+      :text(text) => json.quote(text)
+      :flag(flag) => "{flag}"
+    }
+  }
+}
 
 // A field that has no value is left out.
 pub type Record = Map<Text, Value>
@@ -16,6 +28,24 @@ pub type Test =
   | contains(Text)
   | sorts_from(Text)
   | sorts_before(Text)
+
+pub Test is Shown {
+  fn text(self) -> Text {
+    match self {
+      :present => "is present"
+      :one_of(values) if values.size == 1 => "= {values.key_at(0)}"
+      :one_of(values) => "in ({values.map(value => value.text()).join(", ")})"
+      :between(low, high) if high == Int.max_value() => ">= {low}"
+      :between(low, high) if low == Int.min_value() => "<= {high}"
+      :between(low, high) => "in {low}..={high}"
+      :starts_with(prefix) => "starts with {json.quote(prefix)}"
+      :ends_with(suffix) => "ends with {json.quote(suffix)}"
+      :contains(part) => "contains {json.quote(part)}"
+      :sorts_from(bound) => ">= {json.quote(bound)}"
+      :sorts_before(bound) => "< {json.quote(bound)}"
+    }
+  }
+}
 
 pub fn Test.equal_to(take value: Value) -> Test { :one_of(Set.of([value])) }
 
