@@ -49,6 +49,16 @@ pub Test is Shown {
 
 pub fn Test.equal_to(take value: Value) -> Test { :one_of(Set.of([value])) }
 
+pub fn Test.impossible() -> Test { :one_of(Set()) }
+
+// Returns the simplest test that means `:between(low, high)`.
+pub fn Test.range(low: Int, high: Int) -> Test {
+  claim every found: Value? { passes(result, found) == passes(:between(low, high), found) }
+
+  if low > high { return Test.impossible() }
+  if low == high { Test.equal_to(:whole(low)) } else { :between(low, high) }
+}
+
 // No test accepts a missing value, or one of another kind than it asks about.
 pub fn Test.accepts(self, value: Value) -> Bool {
   claim result == passes(self, value)
