@@ -4,12 +4,21 @@
 pub module
 
 import ./src/condition
+import ./src/simplify as simplifier
 import ./src/value
 
 pub type Value = value.Value
 pub type Record = value.Record
 pub type Test = value.Test
 pub type Condition = condition.Condition
+
+// Returns a condition that matches the same records. It's usually shorter, though it may not be the
+// shortest.
+pub fn simplify(wanted: Condition) -> Condition {
+  claim every record: Record { result.matches(record) == wanted.matches(record) }
+
+  simplifier.simplify(wanted)
+}
 
 // The start of a condition, as in `field("age").at_least(18)`.
 pub type Field { name: Text }

@@ -15,6 +15,10 @@ pub fn Condition.constant(answer: Bool) -> Condition {
   if answer { :all_of([]) } else { :any_of([]) }
 }
 
+pub fn Condition.is_constant(self, answer: Bool) -> Bool {
+  if answer { self is :all_of([]) } else { self is :any_of([]) }
+}
+
 pub fn Condition.matches(self, record: Record) -> Bool {
   claim result == holds(self, record)
 
@@ -32,6 +36,22 @@ pub spec fn holds(condition: Condition, record: Record) -> Bool {
     :negated(inner) => not holds(inner, record)
     :all_of(parts) => every part in parts { holds(part, record) }
     :any_of(parts) => any part in parts { holds(part, record) }
+  }
+}
+
+// This needs an induction because equal sets may hold their values in different orders.
+pub proof fn equal_conditions_agree(a: Condition, b: Condition, record: Record) {
+  claim if a == b { holds(a, record) == holds(b, record) }
+
+  if a != b { return }
+  match (a, b) {
+    (:negated(left), :negated(right)) => equal_conditions_agree(left, right, record)
+    (:all_of(left), :all_of(right)) | (:any_of(left), :any_of(right)) => {
+      prove every at in 0..left.size { holds(left[at], record) == holds(right[at], record) } by {
+        equal_conditions_agree(left[at], right[at], record)
+      }
+    }
+    else => {}
   }
 }
 

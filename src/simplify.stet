@@ -1,0 +1,153 @@
+// Shortens a condition without changing which records match it.
+
+import ./atom { Atom, all_hold, atom_holds, conjoin }
+import ./condition { Condition, equal_conditions_agree, holds }
+import ./value { Record, Test }
+
+// In the result, only a test of one field is ever negated. No group has just one part, or a part
+// that's constant or a group of the same kind.
+pub fn simplify(condition: Condition) -> Condition {
+  claim every record: Record { holds(result, record) == holds(condition, record) }
+
+  simplified(condition, false)
+}
+
+fn simplified(condition: Condition, is_negated: Bool) -> Condition {
+  claim every record: Record {
+    holds(result, record) == (holds(condition, record) != is_negated)
+  }
+
+  match condition {
+    :field(field, test) => from_atom(Atom { field, test, is_negated })
+    :negated(inner) => simplified(inner, not is_negated)
+    :all_of(parts) => grouped(is_negated, parts.map(part => simplified(part, is_negated)))
+    :any_of(parts) => grouped(not is_negated, parts.map(part => simplified(part, is_negated)))
+  }
+}
+
+fn from_atom(atom: Atom) -> Condition {
+  claim every record: Record { holds(result, record) == atom_holds(atom, record) }
+
+  test = if atom.test is :between(low, high) { Test.range(low, high) } else { atom.test }
+  if test == Test.impossible() { return Condition.constant(atom.is_negated) }
+
+  plain = Condition.field(atom.field, test)
+  if atom.is_negated { :negated(plain) } else { plain }
+}
+
+fn grouped(is_any: Bool, parts: [Condition]) -> Condition {
+  claim every record: Record {
+    (holds(result, record) != is_any) == all_differ(parts, is_any, record)
+  }
+
+  var group = Group { is_any }
+  group.add_all(parts)
+  group.finish()
+}
+
+// The parts of an `all_of` or an `any_of`. An `any_of` holds unless all of its parts are false, so
+// its atoms are kept negated, and the same rules then combine the atoms of both kinds.
+type Group { is_any: Bool, atoms: List<Atom> = [], subgroups: List<Condition> = [] }
+
+// One true part decides an `any_of`, and one false part an `all_of`.
+spec fn Group.is_undecided(self, record: Record) -> Bool {
+  all_hold(@atoms, record) and all_differ(@subgroups, @is_any, record)
+}
+
+spec fn all_differ(parts: [Condition], answer: Bool, record: Record) -> Bool {
+  every part in parts { holds(part, record) != answer }
+}
+
+fn Group.add(edit self, part: Condition) {
+  claim @is_any == old @is_any
+  claim every record: Record {
+    @is_undecided(record) == ((old self).is_undecided(record) and holds(part, record) != @is_any)
+  }
+
+  match part {
+    :field(field, test) => @atoms.push(Atom { field, test, is_negated: @is_any })
+    :negated(:field(field, test)) => @atoms.push(Atom { field, test, is_negated: not @is_any })
+    :all_of(inner) if not @is_any => @add_all(inner)
+    :any_of(inner) if @is_any => @add_all(inner)
+    else => @subgroups.push(part)
+  }
+}
+
+fn Group.add_all(edit self, parts: [Condition]) {
+  claim @is_any == old @is_any
+  claim every record: Record {
+    @is_undecided(record)
+      == ((old self).is_undecided(record) and all_differ(parts, @is_any, record))
+  }
+
+  for at, part in parts {
+    invariant @is_any == old @is_any
+    invariant every record: Record {
+      @is_undecided(record)
+        == ((old self).is_undecided(record) and all_differ(parts[..at], @is_any, record))
+    }
+
+    @add(part)
+  }
+}
+
+fn Group.finish(self) -> Condition {
+  claim every record: Record { (holds(result, record) != @is_any) == @is_undecided(record) }
+
+  subgroups = distinct(@subgroups)
+  prove every record: Record {
+    all_differ(subgroups, @is_any, record) == all_differ(@subgroups, @is_any, record)
+  } by {
+    subset_differs(subgroups, @subgroups, @is_any, record)
+    subset_differs(@subgroups, subgroups, @is_any, record)
+  }
+
+  from_parts(@is_any, from_atoms(conjoin(@atoms), @is_any) + subgroups)
+}
+
+fn from_atoms(atoms: [Atom], is_negated: Bool) -> List<Condition> {
+  claim every record: Record {
+    all_differ(result, is_negated, record) == all_hold(atoms, record)
+  }
+
+  atoms.map(atom => from_atom(Atom { ..atom, is_negated: atom.is_negated != is_negated }))
+}
+
+fn from_parts(is_any: Bool, take parts: List<Condition>) -> Condition {
+  claim every record: Record {
+    (holds(result, record) != is_any) == all_differ(old parts, is_any, record)
+  }
+
+  if parts.any(part => part.is_constant(is_any)) { return Condition.constant(is_any) }
+  if parts is [only] { return only }
+  if is_any { :any_of(parts) } else { :all_of(parts) }
+}
+
+fn distinct(parts: [Condition]) -> List<Condition> {
+  claim every part in result { parts.has(part) }
+  claim every part in parts { result.has(part) }
+
+  if parts.size <= 1 { return parts }
+
+  // A condition can't be a key, so its text finds the one that it may repeat.
+  var position_of = Map<Text, Int>(), kept = List<Condition>()
+  for part in parts {
+    position = position_of.get_or_insert(part.text(), kept.size)
+    if kept.get(position) != part { kept.push(part) }
+  }
+
+  kept
+}
+
+proof fn subset_differs(subset: [Condition], parts: [Condition], answer: Bool, record: Record) {
+  require every part in subset { parts.has(part) }
+  claim if all_differ(parts, answer, record) { all_differ(subset, answer, record) }
+
+  prove every a in parts {
+    every b in subset {
+      if a == b { holds(a, record) == holds(b, record) }
+    }
+  } by {
+    equal_conditions_agree(a, b, record)
+  }
+}
