@@ -4,13 +4,39 @@
 pub module
 
 import ./src/condition
+import ./src/mapping
+import ./src/scale
 import ./src/simplify as simplifier
+import ./src/source
 import ./src/value
 
 pub type Value = value.Value
 pub type Record = value.Record
 pub type Test = value.Test
 pub type Condition = condition.Condition
+
+pub type Mapping = mapping.Mapping
+pub type Source = source.Source
+pub type Scale = scale.Scale
+pub type Multiplier = scale.Multiplier
+pub type Divisor = scale.Divisor
+pub type ConversionError = mapping.ConversionError
+pub type Problem = source.Problem
+
+// The start of a source: the old record's field of this name.
+pub fn stored(take name: Text) -> Source { :stored(name) }
+
+// Joins texts. A missing part is left out along with its separator, but an empty one isn't. If all
+// the parts are missing, so is the result.
+pub fn join(parts: [Source], separator: Str) -> Source {
+  require not parts.is_empty()
+
+  if parts is [only] { return only }
+
+  // Halving keeps the tree shallow, and the screen's size multiplies at each level.
+  middle = parts.size / 2
+  :joined(join(parts[..middle], separator), separator, join(parts[middle..], separator))
+}
 
 // Returns a condition that matches the same records. It's usually shorter, though it may not be the
 // shortest.

@@ -1,0 +1,53 @@
+// A mapping lists today's fields, each with its source in the old shape.
+
+import ./source { Problem, Source, is_convertible, value_of }
+import ./value { Record }
+
+// An old field that no source uses is dropped.
+pub data Mapping { fields: Map<Text, Source> = Map() }
+
+// `field` is the name in today's shape.
+pub data ConversionError { field: Text, problem: Problem }
+
+pub ConversionError is Shown {
+  fn text(self) -> Text {
+    reason = match @problem {
+      :not_a_number => "only a whole number can be scaled"
+      :not_text => "only text can be joined"
+      :overflow => "the scaled number doesn't fit in 64 bits"
+    }
+
+    "can't make the field {@field}: {reason}"
+  }
+}
+
+// Adds a field to today's shape, or replaces its source if it's already there.
+pub fn Mapping.define(edit self, name: Str, take source: Source) { @fields[name] = source }
+
+pub fn Mapping.rename(edit self, old_name: Str, to: Str) { @define(to, :stored(old_name)) }
+
+// Carries fields over unchanged.
+pub fn Mapping.keep(edit self, names: [Str]) {
+  for name in names { @rename(name, to: name) }
+}
+
+// Returns an old record in today's shape.
+pub fn Mapping.convert(self, record: Record) -> Record fails ConversionError {
+  claim succeeds == every _, source in @fields { is_convertible(source, record) }
+  claim if succeeds { converts_to(self, record, result) }
+
+  var converted = Record()
+  for name, source in @fields {
+    found = source.evaluate(record) catch problem { fail ConversionError { field: name, problem } }
+    if found is some(value) { converted[name] = value }
+  }
+
+  converted
+}
+
+pub spec fn converts_to(mapping: Mapping, record: Record, converted: Record) -> Bool {
+  (every name, _ in converted { mapping.fields.has(name) })
+    and every name, source in mapping.fields {
+      is_convertible(source, record) and converted.get(name) == value_of(source, record)
+    }
+}

@@ -1,0 +1,119 @@
+// A source says how one of today's fields is made from an old record.
+
+import ./scale { Divisor, Multiplier, Scale, fits, scaled }
+import ./value { Record, Value }
+
+pub type Source =
+  | stored(Text)
+  | constant(Value)
+  | defaulted(Source, Value)
+  | scaled(Source, Scale)
+  | recoded(Source, Map<Value, Value>)
+  | joined(Source, Text, Source)
+
+pub type Problem = not_a_number | not_text | overflow
+
+// Supplies a value where there's none.
+pub fn Source.or_default(take self, take fallback: Value) -> Source { :defaulted(self, fallback) }
+
+// Multiplies a whole number by a fraction, and rounds once. A missing number stays missing.
+pub fn Source.scale(
+  take self,
+  multiplier: Multiplier,
+  divisor: Divisor,
+  rounding: Round,
+) -> Source {
+  :scaled(self, Scale { multiplier, divisor, rounding })
+}
+
+// Replaces each value that's a key of `codes`, and keeps any other.
+pub fn Source.recode(take self, take codes: Map<Value, Value>) -> Source { :recoded(self, codes) }
+
+// Replaces several categories with one. A later merge sees this one's result, so use `recode` to
+// swap or renumber categories.
+pub fn Source.merge(take self, categories: [Value], into: Value) -> Source {
+  @recode(Map.of(categories, category => (category, into)))
+}
+
+// Returns the new field's value, or none if it's missing.
+internal fn Source.evaluate(self, record: Record) -> Value? fails Problem {
+  claim succeeds == is_convertible(self, record)
+  claim if succeeds { result == value_of(self, record) }
+
+  match self {
+    :stored(name) => record.get(name)
+    :constant(value) => value
+    :defaulted(inner, fallback) => inner.evaluate(record) else fallback
+    :scaled(inner, scale) => {
+      :whole(number) = (try inner.evaluate(record)) else fail :not_a_number
+      :whole(scale.apply(number) else fail :overflow)
+    }
+    :recoded(inner, codes) => {
+      value = try inner.evaluate(record)
+      codes.get(value) else value
+    }
+    :joined(left, separator, right) => match (left.evaluate(record), right.evaluate(record)) {
+      (some(:text(head)), some(:text(tail))) => :text(head + separator + tail)
+      (some(:text(only)), none) | (none, some(:text(only))) => :text(only)
+      (none, none) => none
+      else => fail :not_text
+    }
+  }
+}
+
+pub spec fn is_convertible(source: Source, record: Record) -> Bool {
+  match source {
+    :stored(_) | :constant(_) => true
+    :defaulted(inner, _) | :recoded(inner, _) => is_convertible(inner, record)
+    :scaled(inner, scale) =>
+      is_convertible(inner, record) and can_scale(scale, value_of(inner, record))
+    :joined(left, separator, right) => is_convertible(left, record)
+      and is_convertible(right, record)
+      and can_join(value_of(left, record), separator, value_of(right, record))
+  }
+}
+
+// This only means something if the record is convertible.
+pub spec fn value_of(source: Source, record: Record) -> Value? {
+  match source {
+    :stored(name) => record.get(name)
+    :constant(value) => value
+    :defaulted(inner, fallback) => value_of(inner, record) else fallback
+    :scaled(inner, scale) => scaled_value(scale, value_of(inner, record))
+    :recoded(inner, codes) => recoded_value(codes, value_of(inner, record))
+    :joined(left, separator, right) =>
+      joined_value(value_of(left, record), separator, value_of(right, record))
+  }
+}
+
+pub spec fn can_scale(scale: Scale, found: Value?) -> Bool {
+  found is none or found is some(:whole(number)) and fits(scaled(scale, number))
+}
+
+pub spec fn scaled_value(scale: Scale, found: Value?) -> Value? {
+  some(:whole(number)) = found else return none
+  if can_scale(scale, found) { :whole(scaled(scale, number)) } else { none }
+}
+
+pub spec fn recoded_value(codes: Map<Value, Value>, found: Value?) -> Value? {
+  value = found else return none
+  codes.get(value) else value
+}
+
+// The language's own limit.
+const longest_text = 1 << 48
+
+pub spec fn can_join(left: Value?, separator: Str, right: Value?) -> Bool {
+  if left is some(:text(head)) and right is some(:text(tail)) {
+    return head.size + separator.size + tail.size <= longest_text
+  }
+
+  left is none | some(:text(_)) and right is none | some(:text(_))
+}
+
+pub spec fn joined_value(left: Value?, separator: Str, right: Value?) -> Value? {
+  if not can_join(left, separator, right) { return none }
+  some(:text(head)) = left else return right
+  some(:text(tail)) = right else return left
+  :text(head + separator + tail)
+}
