@@ -19,6 +19,22 @@ pub fn Condition.is_constant(self, answer: Bool) -> Bool {
   if answer { self is :all_of([]) } else { self is :any_of([]) }
 }
 
+pub fn both(take a: Condition, take b: Condition) -> Condition {
+  claim every record: Record {
+    holds(result, record) == (holds(a, record) and holds(b, record))
+  }
+
+  :all_of([a, b])
+}
+
+pub fn either(take a: Condition, take b: Condition) -> Condition {
+  claim every record: Record {
+    holds(result, record) == (holds(a, record) or holds(b, record))
+  }
+
+  :any_of([a, b])
+}
+
 pub fn Condition.matches(self, record: Record) -> Bool {
   claim result == holds(self, record)
 
