@@ -4,7 +4,8 @@
 pub module
 
 import ./src/condition
-import ./src/mapping
+import ./src/mapping as mappings
+import ./src/plan
 import ./src/scale
 import ./src/simplify as simplifier
 import ./src/source
@@ -15,13 +16,22 @@ pub type Record = value.Record
 pub type Test = value.Test
 pub type Condition = condition.Condition
 
-pub type Mapping = mapping.Mapping
+pub type Mapping = mappings.Mapping
 pub type Source = source.Source
 pub type Scale = scale.Scale
 pub type Multiplier = scale.Multiplier
 pub type Divisor = scale.Divisor
-pub type ConversionError = mapping.ConversionError
+pub type ConversionError = mappings.ConversionError
 pub type Problem = source.Problem
+
+pub type Plan = plan.Plan
+pub type UnknownField = plan.UnknownField
+
+// Turns a condition on today's shape into a screen for old records, and a remainder to check after
+// conversion. proved.stet states what the two guarantee.
+pub fn rewrite(wanted: Condition, mapping: Mapping) -> Plan fails UnknownField {
+  plan.make_plan(wanted, mapping)
+}
 
 // The start of a source: the old record's field of this name.
 pub fn stored(take name: Text) -> Source { :stored(name) }

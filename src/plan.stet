@@ -1,0 +1,130 @@
+// Splits a condition on today's shape into a screen for old records and a remainder.
+
+import ./condition { Condition, equal_conditions_agree, holds }
+import ./mapping { ConversionError, Mapping, converts_to }
+import ./pushdown { Lean, approximates, has_no_join, push_test }
+import ./simplify { simplify }
+import ./value { Record }
+
+pub type Plan {
+  // A condition on the old shape. A record that doesn't match it needn't be converted.
+  pub readonly screen: Condition,
+  // A condition on today's shape, to check once a screened record has been converted.
+  pub readonly remainder: Condition,
+  pub readonly mapping: Mapping,
+}
+
+pub data UnknownField { name: Text }
+
+pub UnknownField is Shown {
+  fn text(self) -> Text { "today's shape has no field named {@name}" }
+}
+
+pub fn make_plan(wanted: Condition, mapping: Mapping) -> Plan fails UnknownField {
+  claim succeeds == names_known_fields(wanted, mapping)
+  claim if succeeds { identical(result.mapping, mapping) }
+  claim if succeeds { divides(wanted, mapping, result.screen, result.remainder) }
+
+  // A misspelled or outdated name would otherwise silently match nothing.
+  check_fields(wanted, mapping)
+
+  splits = conjuncts(simplify(wanted)).map(part => split(part, mapping))
+  Plan {
+    screen: simplify(:all_of(splits.map(part => part.screen))),
+    remainder: simplify(:all_of(splits.map(part => part.remainder))),
+    mapping,
+  }
+}
+
+// Returns true if the screen alone decides, and there's nothing to check after conversion.
+pub fn Plan.is_exact(self) -> Bool { @remainder.is_constant(true) }
+
+// Returns an old record in today's shape if it matches. It's only converted if it passes the
+// screen.
+pub fn Plan.select(self, record: Record) -> Record? fails ConversionError {
+  if not @screen.matches(record) { return none }
+
+  converted = @mapping.convert(record)
+  if @remainder.matches(converted) { converted } else { none }
+}
+
+fn check_fields(condition: Condition, mapping: Mapping) fails UnknownField {
+  claim succeeds == names_known_fields(condition, mapping)
+
+  match condition {
+    :field(name, _) => if not mapping.fields.has(name) { fail UnknownField { name } }
+    :negated(inner) => check_fields(inner, mapping)
+    :all_of(parts) | :any_of(parts) => for part in parts { check_fields(part, mapping) }
+  }
+}
+
+fn conjuncts(take condition: Condition) -> List<Condition> {
+  claim every record: Record {
+    holds(condition, record) == every part in result { holds(part, record) }
+  }
+
+  if condition is :all_of(parts) { parts } else { [condition] }
+}
+
+type Split { screen: Condition, remainder: Condition }
+
+// The truth lies between the narrow condition and the wide one. So if those are the same, nothing
+// is left to check.
+fn split(wanted: Condition, mapping: Mapping) -> Split {
+  claim divides(wanted, mapping, result.screen, result.remainder)
+
+  wide = simplify(push(wanted, mapping, :wide))
+  narrow = simplify(push(wanted, mapping, :narrow))
+  prove every record: Record {
+    if wide == narrow { holds(wide, record) == holds(narrow, record) }
+  } by {
+    equal_conditions_agree(wide, narrow, record)
+  }
+
+  remainder = if wide == narrow { Condition.constant(true) } else { wanted }
+  Split { screen: wide, remainder }
+}
+
+fn push(condition: Condition, mapping: Mapping, lean: Lean) -> Condition {
+  claim every record: Record, converted: Record {
+    if converts_to(mapping, record, converted) {
+      approximates(lean, joins_nothing(mapping), holds(result, record), holds(condition, converted))
+    }
+  }
+
+  match condition {
+    :field(name, test) => {
+      source = mapping.fields.get(name) else panic("check_fields has passed every name")
+      push_test(source, test, lean)
+    }
+    :negated(inner) => :negated(push(inner, mapping, lean.opposite()))
+    :all_of(parts) => :all_of(parts.map(part => push(part, mapping, lean)))
+    :any_of(parts) => :any_of(parts.map(part => push(part, mapping, lean)))
+  }
+}
+
+spec fn divides(
+  wanted: Condition,
+  mapping: Mapping,
+  screen: Condition,
+  remainder: Condition,
+) -> Bool {
+  every record: Record, converted: Record {
+    if converts_to(mapping, record, converted) {
+      holds(wanted, converted) == (holds(screen, record) and holds(remainder, converted))
+        and (holds(wanted, converted) == holds(screen, record) or not joins_nothing(mapping))
+    }
+  }
+}
+
+pub spec fn joins_nothing(mapping: Mapping) -> Bool {
+  every _, source in mapping.fields { has_no_join(source) }
+}
+
+pub spec fn names_known_fields(condition: Condition, mapping: Mapping) -> Bool {
+  match condition {
+    :field(name, _) => mapping.fields.has(name)
+    :negated(inner) => names_known_fields(inner, mapping)
+    :all_of(parts) | :any_of(parts) => every part in parts { names_known_fields(part, mapping) }
+  }
+}

@@ -1,0 +1,60 @@
+import backfilter {
+  Condition, ConversionError, Mapping, Record, UnknownField, field, join, rewrite, stored,
+}
+
+fn parcels() -> Mapping {
+  var mapping = Mapping {}
+  mapping.rename("town", to: "city")
+  mapping.define("kilos", stored("grams").scale(1, 1000, :half_up))
+  mapping.define("cents", stored("dollars").scale(100, 1, :floor))
+  mapping.define("name", join([stored("first"), stored("last")], " "))
+  mapping
+}
+
+const is_heavy = field("kilos").at_least(3)
+const is_late_name = field("name").sorts_from("M")
+
+test "a condition that can be pushed back whole leaves no remainder" {
+  plan = rewrite(:all_of([is_heavy, :negated(field("city").equals(:text("Leeds")))]), parcels())
+  expect plan.screen.text() == `grams >= 2500 and not town = "Leeds"`
+  expect plan.is_exact()
+}
+
+test "the remainder has only the parts that the screen can't decide" {
+  plan = rewrite(:all_of([is_heavy, is_late_name]), parcels())
+  expect plan.remainder == is_late_name
+  expect not plan.is_exact()
+}
+
+test "an undecided alternative keeps the others in the remainder, unless they're negated" {
+  either = Condition.any_of([is_heavy, is_late_name])
+  expect rewrite(either, parcels()).remainder == either
+  expect rewrite(:negated(either), parcels()).remainder == :negated(is_late_name)
+}
+
+test "an old name is refused, even where it couldn't change the answer" {
+  wanted = Condition.any_of([Condition.constant(true), field("town").is_missing()])
+  expect rewrite(wanted, parcels()) fails UnknownField { name: "town" }
+}
+
+test "select applies the screen, the conversion and the remainder" {
+  plan = rewrite(:all_of([is_heavy, is_late_name]), parcels())
+  expect plan.select(Map.of_pairs([("grams", :whole(2500)), ("first", :text("Mo"))]))
+    == Map.of_pairs([("kilos", :whole(3)), ("name", :text("Mo"))])
+  expect plan.select(Map.of_pairs([("grams", :whole(2499)), ("first", :text("Mo"))])) is none
+  expect plan.select(Map.of_pairs([
+    ("grams", :whole(2500)),
+    ("first", :text("")),
+    ("last", :text("Mo")),
+  ])) is none
+}
+
+test "a record that can't be converted is reported if it passes the screen" {
+  huge: Record = Map.of_pairs([("dollars", :whole(Int.max_value()))])
+  expect rewrite(field("cents").at_least(1), parcels()).select(huge) fails ConversionError {
+    field: "cents",
+    problem: :overflow,
+  }
+
+  expect rewrite(field("cents").at_most(1), parcels()).select(huge) is none
+}
