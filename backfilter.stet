@@ -29,8 +29,12 @@ pub type UnknownField = plan.UnknownField
 
 // Turns a condition on today's shape into a screen for old records, and a remainder to check after
 // conversion. proved.stet states what the two guarantee.
-pub fn rewrite(wanted: Condition, mapping: Mapping) -> Plan fails UnknownField {
-  plan.make_plan(wanted, mapping)
+//
+// Text with many separators can be divided among a join's parts in a vast number of ways. Beyond
+// about `max_splits` for one text, the screen gets looser and the remainder decides.
+pub fn rewrite(wanted: Condition, mapping: Mapping, max_splits: Size = 256) -> Plan
+    fails UnknownField {
+  plan.make_plan(wanted, mapping, max_splits)
 }
 
 // The start of a source: the old record's field of this name.

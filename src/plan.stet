@@ -1,4 +1,4 @@
-// Splits a condition on today's shape into a screen for old records and a remainder.
+// Divisions a condition on today's shape into a screen for old records and a remainder.
 
 import ./condition { Condition, equal_conditions_agree, holds }
 import ./mapping { ConversionError, Mapping, converts_to }
@@ -20,7 +20,7 @@ pub UnknownField is Shown {
   fn text(self) -> Text { "today's shape has no field named {@name}" }
 }
 
-pub fn make_plan(wanted: Condition, mapping: Mapping) -> Plan fails UnknownField {
+pub fn make_plan(wanted: Condition, mapping: Mapping, budget: Size) -> Plan fails UnknownField {
   claim succeeds == names_known_fields(wanted, mapping)
   claim if succeeds { identical(result.mapping, mapping) }
   claim if succeeds { divides(wanted, mapping, result.screen, result.remainder) }
@@ -28,10 +28,10 @@ pub fn make_plan(wanted: Condition, mapping: Mapping) -> Plan fails UnknownField
   // A misspelled or outdated name would otherwise silently match nothing.
   check_fields(wanted, mapping)
 
-  splits = conjuncts(simplify(wanted)).map(part => split(part, mapping))
+  divisions = conjuncts(simplify(wanted)).map(part => divide(part, mapping, budget))
   Plan {
-    screen: simplify(:all_of(splits.map(part => part.screen))),
-    remainder: simplify(:all_of(splits.map(part => part.remainder))),
+    screen: simplify(:all_of(divisions.map(part => part.screen))),
+    remainder: simplify(:all_of(divisions.map(part => part.remainder))),
     mapping,
   }
 }
@@ -66,15 +66,15 @@ fn conjuncts(take condition: Condition) -> List<Condition> {
   if condition is :all_of(parts) { parts } else { [condition] }
 }
 
-type Split { screen: Condition, remainder: Condition }
+type Division { screen: Condition, remainder: Condition }
 
 // The truth lies between the narrow condition and the wide one. So if those are the same, nothing
 // is left to check.
-fn split(wanted: Condition, mapping: Mapping) -> Split {
+fn divide(wanted: Condition, mapping: Mapping, budget: Size) -> Division {
   claim divides(wanted, mapping, result.screen, result.remainder)
 
-  wide = simplify(push(wanted, mapping, :wide))
-  narrow = simplify(push(wanted, mapping, :narrow))
+  wide = simplify(push(wanted, mapping, :wide, budget))
+  narrow = simplify(push(wanted, mapping, :narrow, budget))
   prove every record: Record {
     if wide == narrow { holds(wide, record) == holds(narrow, record) }
   } by {
@@ -82,10 +82,10 @@ fn split(wanted: Condition, mapping: Mapping) -> Split {
   }
 
   remainder = if wide == narrow { Condition.constant(true) } else { wanted }
-  Split { screen: wide, remainder }
+  Division { screen: wide, remainder }
 }
 
-fn push(condition: Condition, mapping: Mapping, lean: Lean) -> Condition {
+fn push(condition: Condition, mapping: Mapping, lean: Lean, budget: Size) -> Condition {
   claim every record: Record, converted: Record {
     if converts_to(mapping, record, converted) {
       approximates(lean, joins_nothing(mapping), holds(result, record), holds(condition, converted))
@@ -95,11 +95,11 @@ fn push(condition: Condition, mapping: Mapping, lean: Lean) -> Condition {
   match condition {
     :field(name, test) => {
       source = mapping.fields.get(name) else panic("check_fields has passed every name")
-      push_test(source, test, lean)
+      push_test(source, test, lean, budget)
     }
-    :negated(inner) => :negated(push(inner, mapping, lean.opposite()))
-    :all_of(parts) => :all_of(parts.map(part => push(part, mapping, lean)))
-    :any_of(parts) => :any_of(parts.map(part => push(part, mapping, lean)))
+    :negated(inner) => :negated(push(inner, mapping, lean.opposite(), budget))
+    :all_of(parts) => :all_of(parts.map(part => push(part, mapping, lean, budget)))
+    :any_of(parts) => :any_of(parts.map(part => push(part, mapping, lean, budget)))
   }
 }
 

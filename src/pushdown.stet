@@ -1,8 +1,12 @@
 // Pushes one test backward through a source, to get a condition on the old record.
 
 import ./condition { Condition, both, either, holds }
+import ./pattern { Split }
 import ./scale { Scale, preimage }
-import ./source { Source, can_scale, is_convertible, recoded_value, scaled_value, value_of }
+import ./seam { Seam, is_left_enough, is_right_enough }
+import ./source {
+  Source, can_join, can_scale, is_convertible, joined_value, recoded_value, scaled_value, value_of,
+}
 import ./value { Record, Test, Value, passes }
 
 // Which way a condition errs where it can't be exact. A wide one may let in extra records, and a
@@ -25,7 +29,11 @@ pub spec fn has_no_join(source: Source) -> Bool {
   }
 }
 
-pub fn push_test(source: Source, test: Test, lean: Lean) -> Condition {
+// `budget` limits the ways in which one text is split. Each split of a join is split again by the
+// joins inside it, so they share the budget, or the condition could grow exponentially.
+// allow(deep-input): it only goes as deep as the source does.
+pub fn push_test(source: Source, test: Test, lean: Lean, budget: Size) -> Condition {
+  claim terminates
   claim every record: Record {
     if is_convertible(source, record) {
       approximates(
@@ -44,24 +52,31 @@ pub fn push_test(source: Source, test: Test, lean: Lean) -> Condition {
     :stored(name) => :field(name, copy test)
     :constant(value) => Condition.constant(test.accepts(value))
     :defaulted(inner, fallback) => {
-      given = push_test(inner, test, lean)
+      given = push_test(inner, test, lean, budget)
       if test.accepts(fallback) { either(given, absence(inner)) } else { given }
     }
-    :scaled(inner, scale) => push_any(inner, unscaled(test, scale), lean)
+    :scaled(inner, scale) => push_any(inner, unscaled(test, scale), lean, budget)
     :recoded(inner, codes) => {
       if test is :one_of(values) {
-        return push_test(inner, :one_of(decoded(values, codes)), lean)
+        return push_test(inner, :one_of(decoded(values, codes)), lean, budget)
       }
 
-      gained = push_test(inner, :one_of(flipped(test, codes, to: true)), lean)
-      lost = push_test(inner, :one_of(flipped(test, codes, to: false)), lean.opposite())
-      either(gained, both(push_test(inner, test, lean), :negated(lost)))
+      gained = push_test(inner, :one_of(flipped(test, codes, to: true)), lean, budget)
+      lost = push_test(inner, :one_of(flipped(test, codes, to: false)), lean.opposite(), budget)
+      either(gained, both(push_test(inner, test, lean, budget), :negated(lost)))
     }
-    :joined(_, _, _) => if lean is :wide { presence(source) } else { Condition.constant(false) }
+    :joined(left, separator, right) => match test {
+      :between(_, _) => Condition.constant(false)
+      :sorts_before(bound) => {
+        later = push_join(left, separator, right, :sorts_from(bound), lean.opposite(), budget)
+        both(presence(source), :negated(later))
+      }
+      else => push_join(left, separator, right, test, lean, budget)
+    }
   }
 }
 
-fn push_any(source: Source, tests: [Test], lean: Lean) -> Condition {
+fn push_any(source: Source, tests: [Test], lean: Lean, budget: Size) -> Condition {
   claim every record: Record {
     if is_convertible(source, record) {
       approximates(lean, has_no_join(source), holds(result, record), any test in tests {
@@ -70,7 +85,68 @@ fn push_any(source: Source, tests: [Test], lean: Lean) -> Condition {
     }
   }
 
-  :any_of(tests.map(test => push_test(source, test, lean)))
+  :any_of(tests.map(test => push_test(source, test, lean, budget)))
+}
+
+fn push_join(
+  left: Source,
+  separator: Str,
+  right: Source,
+  test: Test,
+  lean: Lean,
+  budget: Size,
+) -> Condition {
+  claim every record: Record {
+    if is_convertible(left, record)
+        and is_convertible(right, record)
+        and can_join(value_of(left, record), separator, value_of(right, record)) {
+      approximates(
+        lean,
+        false,
+        holds(result, record),
+        passes(test, joined_value(value_of(left, record), separator, value_of(right, record))),
+      )
+    }
+  }
+
+  seam = Seam.of(test, separator, budget)
+  share = budget / (seam.branching + 1)
+
+  // Where one side is missing, the joined text is just the other.
+  on_left = push_test(left, test, lean, share)
+  on_right = push_test(right, test, lean, share)
+  on_one_side = either(
+    if is_left_enough(test) { on_left } else { both(on_left, absence(right)) },
+    if is_right_enough(test) { on_right } else { both(absence(left), on_right) },
+  )
+
+  if lean is :narrow and not seam.is_exact { return on_one_side }
+  either(push_splits(left, right, seam.splits, lean, share), on_one_side)
+}
+
+fn push_splits(
+  left: Source,
+  right: Source,
+  splits: [Split],
+  lean: Lean,
+  budget: Size,
+) -> Condition {
+  claim every record: Record {
+    if is_convertible(left, record) and is_convertible(right, record) {
+      approximates(lean, false, holds(result, record), any split in splits {
+        passes(split.left, value_of(left, record)) and passes(split.right, value_of(right, record))
+      })
+    }
+  }
+
+  :any_of(
+    splits.map(
+      split => both(
+        push_test(left, split.left, lean, budget),
+        push_test(right, split.right, lean, budget),
+      )
+    )
+  )
 }
 
 fn presence(source: Source) -> Condition {

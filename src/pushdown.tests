@@ -2,7 +2,7 @@ import ./simplify { simplify }
 
 const x = Source.stored("x")
 
-fn pushed(source: Source, test: Test) -> Text { simplify(push_test(source, test, :wide)).text() }
+fn pushed(source: Source, test: Test) -> Text { simplify(push_test(source, test, :wide, 0)).text() }
 
 test "a missing field matches only if its default does" {
   source = x.or_default(:whole(5))

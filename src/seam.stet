@@ -1,0 +1,150 @@
+// Turns a test of joined text into tests of its two sides, for when both are present.
+
+import ./pattern { Pattern, Split, any_split_passes, is_found, is_on_one_side }
+import ./source { can_join, joined_value }
+import ./value { Test, Value, passes }
+
+// Joined text can only pass if both sides pass one of the splits, or one side is enough alone.
+pub data Seam {
+  splits: List<Split>,
+  // If this is false, sides may pass a split although their joined text fails the test.
+  is_exact: Bool,
+  // The most splits that any one text gave.
+  branching: Size,
+}
+
+// Text that passes still does, whatever is added after it.
+pub fn is_left_enough(test: Test) -> Bool {
+  test is :starts_with(_) | :contains(_) | :sorts_from(_)
+}
+
+// Text that passes still does, whatever is added before it.
+pub fn is_right_enough(test: Test) -> Bool { test is :ends_with(_) | :contains(_) }
+
+// No text is split in more than `limit` ways. If it would take more, the seam lets everything in.
+pub fn Seam.of(test: Test, separator: Str, limit: Size) -> Seam {
+  claim every head: Text, tail: Text { describes(result, test, head, separator, tail) }
+
+  found = match test {
+    :one_of(values) => for_values(values.keys(), separator, limit)
+    :starts_with(text) => for_pattern(Pattern { text, is_at_start: true }, separator, limit)
+    :ends_with(text) => for_pattern(Pattern { text, is_at_end: true }, separator, limit)
+    :contains(text) => for_pattern(Pattern { text }, separator, limit)
+    :sorts_from(bound) => {
+      prove every head: Text, tail: Text { keeps_order(head, separator, tail, bound) } by {
+        appending_keeps_order(head, separator, tail, bound)
+      }
+
+      for_bound(bound, limit)
+    }
+    :present | :between(_, _) | :sorts_before(_) => none
+  }
+
+  found
+    else Seam { splits: [Split { left: :present, right: :present }], is_exact: false, branching: 0 }
+}
+
+fn for_pattern(pattern: Pattern, separator: Str, limit: Size) -> Seam? {
+  claim if result is some(seam) {
+    every head: Text, tail: Text {
+      is_found(pattern, head.bytes + separator + tail)
+        == (any_split_passes(seam.splits, head, tail) or is_on_one_side(pattern, head, tail))
+    }
+  }
+
+  splits = try pattern.splits(separator, limit)
+  Seam { branching: splits.size, splits, is_exact: true }
+}
+
+fn for_values(values: [Value], separator: Str, limit: Size) -> Seam? {
+  claim if result is some(seam) {
+    every head: Text, tail: Text {
+      any_split_passes(seam.splits, head, tail) == has_text(values, head.bytes + separator + tail)
+    }
+  }
+
+  var seam = Seam { splits: [], is_exact: true, branching: 0 }
+  for at, value in values {
+    invariant every head: Text, tail: Text {
+      any_split_passes(seam.splits, head, tail)
+        == has_text(values[..at], head.bytes + separator + tail)
+    }
+
+    :text(text) = value else continue
+    splits = try Pattern { text, is_at_start: true, is_at_end: true }.splits(separator, limit)
+    seam.branching = max(seam.branching, splits.size)
+    seam.splits.append(splits)
+  }
+
+  seam
+}
+
+// A left side that sorts before the bound can only be carried past it if it's the bound's prefix.
+fn for_bound(bound: Str, limit: Size) -> Seam? {
+  claim if result is some(seam) {
+    not seam.is_exact and every head: Text, tail: Text {
+      if head.size < bound.size and bound.starts_with(head) {
+        any_split_passes(seam.splits, head, tail)
+      }
+    }
+  }
+
+  if bound.char_count() > limit { return none }
+
+  split = Split { left: :one_of(proper_prefixes(bound)), right: :present }
+  Seam { splits: [split], is_exact: false, branching: 1 }
+}
+
+fn proper_prefixes(text: Str) -> Set<Value> {
+  claim every prefix: Text {
+    if prefix.size < text.size and text.starts_with(prefix) { result.has(:text(prefix)) }
+  }
+
+  var prefixes = Set<Value>()
+  for size in 0..text.size {
+    invariant every prefix: Text {
+      if prefix.size < size and text.starts_with(prefix) { prefixes.has(:text(prefix)) }
+    }
+
+    if text.is_boundary(size) { prefixes.put(:text(text[..size])) }
+  }
+
+  prefixes
+}
+
+spec fn has_text(values: [Value], bytes: [u8]) -> Bool {
+  any value in values { value is :text(text) and text.bytes == bytes }
+}
+
+pub spec fn describes(seam: Seam, test: Test, head: Text, separator: Str, tail: Text) -> Bool {
+  (left, right) = (Value.text(head), Value.text(tail))
+  truth = passes(test, joined_value(left, separator, right))
+  is_one_enough =
+    is_left_enough(test) and passes(test, left) or is_right_enough(test) and passes(test, right)
+  is_across = any_split_passes(seam.splits, head, tail)
+
+  if not can_join(left, separator, right) { return true }
+  if truth {
+    is_one_enough or is_across
+  } else {
+    not is_one_enough and not (seam.is_exact and is_across)
+  }
+}
+
+spec fn keeps_order(head: [u8], separator: [u8], tail: [u8], bound: [u8]) -> Bool {
+  is_proper_prefix = head.size < bound.size and bound.starts_with(head)
+  if is_proper_prefix { head < bound } else { (head + separator + tail < bound) == (head < bound) }
+}
+
+proof fn appending_keeps_order(head: [u8], separator: [u8], tail: [u8], bound: [u8]) {
+  claim keeps_order(head, separator, tail, bound)
+
+  shared_size = min(head.size, bound.size)
+  if head[..shared_size] == bound[..shared_size] {
+    less_past(head, bound, shared_size)
+    less_past(head + separator + tail, bound, shared_size)
+  } else {
+    less_before(head, bound, shared_size)
+    less_before(head + separator + tail, bound, shared_size)
+  }
+}

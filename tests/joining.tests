@@ -1,0 +1,67 @@
+import backfilter { Condition, Mapping, Record, Value, field, join, rewrite, stored }
+
+const name = field("name")
+
+fn joining(parts: [Text]) -> Mapping {
+  var mapping = Mapping {}
+  mapping.define("name", join(parts.map(part => stored(part)), " "))
+  mapping
+}
+
+fn exact_screen(wanted: Condition) -> Text {
+  plan = rewrite(wanted, joining(["a", "b"]))
+  expect plan.is_exact()
+  plan.screen.text()
+}
+
+test "equal text is divided at a separator, or is all in one part" {
+  expect exact_screen(name.equals(:text("x y")))
+    == `(a = "x" and b = "y") or (a = "x y" and b is missing) or (a is missing and b = "x y")`
+}
+
+test "text with no separator is looked for in one part at a time" {
+  expect exact_screen(name.contains("x")) == `a contains "x" or b contains "x"`
+  expect exact_screen(name.starts_with("x"))
+    == `a starts with "x" or (a is missing and b starts with "x")`
+  expect exact_screen(name.ends_with("x"))
+    == `b ends with "x" or (a ends with "x" and b is missing)`
+}
+
+test "joined text is never a number, and is only missing if every part is" {
+  expect exact_screen(name.at_least(0)) == "never"
+  expect exact_screen(name.is_missing()) == "a is missing and b is missing"
+}
+
+test "order is screened by the first part, and the remainder settles ties" {
+  plan = rewrite(name.sorts_from("Mo"), joining(["a", "b"]))
+  expect plan.screen.text()
+    == `a >= "Mo" or (a in ("", "M") and b is present) or (a is missing and b >= "Mo")`
+  expect plan.remainder == name.sorts_from("Mo")
+}
+
+test "beyond max_splits the remainder decides, whether or not the test is negated" {
+  record: Record = Map.of_pairs([("a", :text("x")), ("b", :text(each("y z", "q")))])
+  equal = name.equals(:text("x y z"))
+  wanted = each(equal, Condition.negated(equal))
+  plan = rewrite(wanted, joining(["a", "b"]), max_splits: 1)
+  expect plan.screen.matches(record)
+  expect plan.remainder == wanted
+  expect rewrite(wanted, joining(["a", "b"]), max_splits: 2).is_exact()
+}
+
+// Leaves out the tests of presence, which go with each split but aren't what max_splits counts.
+fn count_text_tests(condition: Condition) -> Int {
+  match condition {
+    :field(_, :present) => 0
+    :field(_, _) => 1
+    :negated(inner) => count_text_tests(inner)
+    :all_of(parts) | :any_of(parts) => parts.sum(part => count_text_tests(part))
+  }
+}
+
+test "max_splits bounds the screen for text that could be divided in billions of ways" {
+  parts = List.filled_by(20, at => "part{at}")
+  plan = rewrite(name.equals(:text(List.filled(20, "x y").join(" "))), joining(parts))
+  expect count_text_tests(plan.screen) <= 256 * parts.size
+  expect plan.select(Map.of(parts, part => (part, Value.text("x y")))) is not none
+}
