@@ -1,0 +1,72 @@
+// Runs large conditions, mappings and texts through the package, and prints how long each took.
+
+import backfilter { Condition, Mapping, Record, Value, field, join, rewrite, stored }
+
+const many = 100_000
+
+fn main() {
+  numbers = List.filled_by(many, at => Value.whole(2 * at))
+  names = List.filled_by(many, at => Value.text("Ada L{at}"))
+  each_id = numbers.map(number => field("id").equals(number))
+
+  search("a set of scaled numbers", field("kilos").one_of(numbers))
+  search("a set of joined names", field("name").one_of(names))
+  search("alternatives", :any_of(each_id))
+  search("a set with exceptions", :all_of([
+    field("id").one_of(numbers),
+    :negated(:any_of(each_id[1..])),
+  ]))
+  search("merged categories", field("group").at_least(0))
+  search("a megabyte of separators", :negated(field("name").contains(" ".repeat(1_000_000))))
+  search("1,000 levels of nesting", nested(1000))
+  scan(1_000_000)
+}
+
+fn parcels() -> Mapping {
+  var mapping = Mapping {}
+  codes = List.filled_by(many, at => (Value.text("code{at}"), Value.whole(at % 100)))
+  mapping.keep(["id"])
+  mapping.define("kilos", stored("grams").scale(1, 1000, :half_up))
+  mapping.define("name", join([stored("first"), stored("last")], " "))
+  mapping.define("group", stored("code").recode(Map.of_pairs(codes)))
+  mapping
+}
+
+fn parcel(grams: Int) -> Record {
+  Map.of_pairs([
+    ("id", :whole(0)),
+    ("grams", :whole(grams)),
+    ("first", :text("Ada")),
+    ("last", :text("L7")),
+    ("code", :text("code7")),
+  ])
+}
+
+fn nested(depth: Int) -> Condition {
+  var condition = field("kilos").at_least(0)
+  for level in 0..depth / 2 {
+    condition =
+      :all_of([field("id").at_most(level), :any_of([field("id").above(level), condition])])
+  }
+
+  condition
+}
+
+fn search(title: Str, wanted: Condition) {
+  mapping = parcels()
+  started = Clock.monotonic()
+  if rewrite(wanted, mapping).select(parcel(2000)) is none { panic("the match was lost") }
+  Console.print("{title}: {Clock.monotonic() - started}")
+}
+
+fn scan(count: Size) {
+  plan = rewrite(field("kilos").between(3, 5), parcels())
+  started = Clock.monotonic()
+  var found = 0
+  for grams in 0..count {
+    if plan.select(parcel(grams)) is not none { found += 1 }
+  }
+
+  if found != 3000 { panic("the matches should be 2,500 to 5,499 grams") }
+  Console.print("making and searching {count.with_commas()} records: {Clock.monotonic() - started}")
+}
