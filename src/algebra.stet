@@ -71,7 +71,7 @@ pub fn subtract(edit test: Test, other: Test) -> Bool {
 
   if edit test is :one_of(values) {
     if other is :one_of(unwanted) {
-      values.remove_all(unwanted)
+      remove_each(edit values, unwanted)
     } else {
       values.retain(value => not other.accepts(value))
     }
@@ -90,6 +90,15 @@ pub fn subtract(edit test: Test, other: Test) -> Bool {
   }
 
   true
+}
+
+// `remove_all` would visit every value that stays, once for each of a long list of exceptions.
+fn remove_each(edit values: Set<Value>, unwanted: Set<Value>) {
+  claim every value: Value {
+    values.has(value) == ((old values).has(value) and not unwanted.has(value))
+  }
+
+  for value in unwanted { values.swap_remove(value) }
 }
 
 pub fn unite(edit test: Test, other: Test) -> Bool {

@@ -3,7 +3,7 @@
 import ./condition { Condition, equal_conditions_agree, holds }
 import ./mapping { ConversionError, Mapping, converts_to }
 import ./pushdown { Lean, approximates, has_no_join, push_test }
-import ./simplify { simplify }
+import ./simplify { members, simplify }
 import ./value { Record }
 
 pub type Plan {
@@ -28,7 +28,8 @@ pub fn make_plan(wanted: Condition, mapping: Mapping, budget: Size) -> Plan fail
   // A misspelled or outdated name would otherwise silently match nothing.
   check_fields(wanted, mapping)
 
-  divisions = conjuncts(simplify(wanted)).map(part => divide(part, mapping, budget))
+  requirements = members(simplify(wanted), is_any: false)
+  divisions = requirements.map(part => divide(part, mapping, budget))
   Plan {
     screen: simplify(:all_of(divisions.map(part => part.screen))),
     remainder: simplify(:all_of(divisions.map(part => part.remainder))),
@@ -56,14 +57,6 @@ fn check_fields(condition: Condition, mapping: Mapping) fails UnknownField {
     :negated(inner) => check_fields(inner, mapping)
     :all_of(parts) | :any_of(parts) => for part in parts { check_fields(part, mapping) }
   }
-}
-
-fn conjuncts(take condition: Condition) -> List<Condition> {
-  claim every record: Record {
-    holds(condition, record) == every part in result { holds(part, record) }
-  }
-
-  if condition is :all_of(parts) { parts } else { [condition] }
 }
 
 type Division { screen: Condition, remainder: Condition }

@@ -12,6 +12,19 @@ pub fn simplify(condition: Condition) -> Condition {
   simplified(condition, false)
 }
 
+// Returns the parts of a group of the given kind. Any other condition is its own only part.
+pub fn members(take condition: Condition, is_any: Bool) -> List<Condition> {
+  claim every record: Record {
+    all_differ(result, is_any, record) == (holds(old condition, record) != is_any)
+  }
+
+  match take condition {
+    :all_of(parts) if not is_any => parts
+    :any_of(parts) if is_any => parts
+    other => [other]
+  }
+}
+
 fn simplified(condition: Condition, is_negated: Bool) -> Condition {
   claim every record: Record {
     holds(result, record) == (holds(condition, record) != is_negated)
@@ -20,8 +33,8 @@ fn simplified(condition: Condition, is_negated: Bool) -> Condition {
   match condition {
     :field(field, test) => from_atom(Atom { field, test, is_negated })
     :negated(inner) => simplified(inner, not is_negated)
-    :all_of(parts) => grouped(is_negated, parts.map(part => simplified(part, is_negated)))
-    :any_of(parts) => grouped(not is_negated, parts.map(part => simplified(part, is_negated)))
+    :all_of(parts) => grouped(is_negated, parts, is_negated)
+    :any_of(parts) => grouped(not is_negated, parts, is_negated)
   }
 }
 
@@ -35,13 +48,13 @@ fn from_atom(atom: Atom) -> Condition {
   if atom.is_negated { :negated(plain) } else { plain }
 }
 
-fn grouped(is_any: Bool, parts: [Condition]) -> Condition {
+fn grouped(is_any: Bool, parts: [Condition], are_negated: Bool) -> Condition {
   claim every record: Record {
-    (holds(result, record) != is_any) == all_differ(parts, is_any, record)
+    (holds(result, record) != is_any) == all_differ(parts, is_any != are_negated, record)
   }
 
   var group = Group { is_any }
-  group.add_all(parts)
+  group.add_simplified(parts, are_negated)
   group.finish()
 }
 
@@ -58,33 +71,57 @@ spec fn all_differ(parts: [Condition], answer: Bool, record: Record) -> Bool {
   every part in parts { holds(part, record) != answer }
 }
 
-fn Group.add(edit self, part: Condition) {
-  claim @is_any == old @is_any
-  claim every record: Record {
-    @is_undecided(record) == ((old self).is_undecided(record) and holds(part, record) != @is_any)
-  }
-
-  match part {
-    :field(field, test) => @atoms.push(Atom { field, test, is_negated: @is_any })
-    :negated(:field(field, test)) => @atoms.push(Atom { field, test, is_negated: not @is_any })
-    :all_of(inner) if not @is_any => @add_all(inner)
-    :any_of(inner) if @is_any => @add_all(inner)
-    else => @subgroups.push(part)
-  }
-}
-
-fn Group.add_all(edit self, parts: [Condition]) {
+// A nested group of the same kind is opened before it's simplified. Otherwise a condition that was
+// built one part at a time would be sorted again at every level.
+fn Group.add_simplified(edit self, parts: [Condition], are_negated: Bool) {
   claim @is_any == old @is_any
   claim every record: Record {
     @is_undecided(record)
-      == ((old self).is_undecided(record) and all_differ(parts, @is_any, record))
+      == ((old self).is_undecided(record) and all_differ(parts, @is_any != are_negated, record))
   }
 
   for at, part in parts {
     invariant @is_any == old @is_any
     invariant every record: Record {
       @is_undecided(record)
-        == ((old self).is_undecided(record) and all_differ(parts[..at], @is_any, record))
+        == ((old self).is_undecided(record)
+          and all_differ(parts[..at], @is_any != are_negated, record))
+    }
+
+    match part {
+      :all_of(inner) if @is_any == are_negated => @add_simplified(inner, are_negated)
+      :any_of(inner) if @is_any != are_negated => @add_simplified(inner, are_negated)
+      else => @add_all(members(simplified(part, are_negated), @is_any))
+    }
+  }
+}
+
+fn Group.add(edit self, take part: Condition) {
+  claim @is_any == old @is_any
+  claim every record: Record {
+    @is_undecided(record)
+      == ((old self).is_undecided(record) and holds(old part, record) != @is_any)
+  }
+
+  match take part {
+    :field(field, test) => @atoms.push(Atom { field, test, is_negated: @is_any })
+    :negated(:field(field, test)) => @atoms.push(Atom { field, test, is_negated: not @is_any })
+    other => @subgroups.push(other)
+  }
+}
+
+fn Group.add_all(edit self, take parts: List<Condition>) {
+  claim @is_any == old @is_any
+  claim every record: Record {
+    @is_undecided(record)
+      == ((old self).is_undecided(record) and all_differ(old parts, @is_any, record))
+  }
+
+  for at, part in take parts {
+    invariant @is_any == old @is_any
+    invariant every record: Record {
+      @is_undecided(record)
+        == ((old self).is_undecided(record) and all_differ((old parts)[..at], @is_any, record))
     }
 
     @add(part)

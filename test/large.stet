@@ -16,6 +16,11 @@ fn main() {
     field("id").one_of(numbers),
     :negated(:any_of(each_id[1..])),
   ]))
+  search(
+    "a set with separate exceptions",
+    :all_of([field("id").one_of(numbers)] + each_id[1..].map(part => Condition.negated(part))),
+  )
+  search("5,000 alternatives, added one at a time", chained(each_id[..5000]))
   search("merged categories", field("group").at_least(0))
   search("a megabyte of separators", :negated(field("name").contains(" ".repeat(1_000_000))))
   search("1,000 levels of nesting", nested(1000))
@@ -49,6 +54,12 @@ fn nested(depth: Int) -> Condition {
       :all_of([field("id").at_most(level), :any_of([field("id").above(level), condition])])
   }
 
+  condition
+}
+
+fn chained(parts: [Condition]) -> Condition {
+  var condition = Condition.constant(false)
+  for part in parts { condition = :any_of([condition, part]) }
   condition
 }
 
