@@ -120,45 +120,12 @@ proof fn found_on_a_side_or_across(pattern: Pattern, head: [u8], separator: Str,
   claim is_found(pattern, joined) == (is_across or is_on_one_side(pattern, head, tail))
 
   found_somewhere(pattern, joined)
-  found_somewhere(pattern, head)
-  found_somewhere(pattern, tail)
-  prove every at in 0..=joined.size {
-    if is_found_at(pattern, joined, at) { is_across or is_on_one_side(pattern, head, tail) }
-  } by {
-    placed(pattern, head, separator, tail, head.size - at)
-  }
-
-  prove every at in 0..=head.size {
-    if is_found_at(pattern, head, at) and not pattern.is_at_end { is_found_at(pattern, joined, at) }
-  }
-
-  prove every at in 0..=tail.size {
-    if is_found_at(pattern, tail, at) and not pattern.is_at_start {
-      is_found_at(pattern, joined, head.size + separator.size + at)
-    }
-  }
-}
-
-proof fn placed(pattern: Pattern, head: [u8], separator: Str, tail: [u8], offset: Int) {
-  require is_found_at(pattern, head + separator + tail, head.size - offset)
-  claim lies_across(pattern, head, separator, tail, pattern.end_offset(separator))
-    or is_on_one_side(pattern, head, tail)
-
-  if offset < pattern.first_offset(separator) {
-    prove is_found_at(pattern, tail, -offset - separator.size)
-    found_somewhere(pattern, tail)
-  } else if offset >= pattern.end_offset(separator) {
-    prove is_found_at(pattern, head, head.size - offset)
-    found_somewhere(pattern, head)
-  }
 }
 
 proof fn found_somewhere(pattern: Pattern, text: [u8]) {
   claim is_found(pattern, text) == any at in 0..=text.size { is_found_at(pattern, text, at) }
 
-  if pattern.is_at_start {
-    prove is_found(pattern, text) == is_found_at(pattern, text, 0)
-  } else if pattern.is_at_end {
+  if pattern.is_at_end and not pattern.is_at_start {
     prove is_found(pattern, text) == is_found_at(pattern, text, text.size - pattern.text.size)
   }
 }

@@ -64,12 +64,7 @@ fn for_values(values: [Value], separator: Str, limit: Size) -> Seam? {
   }
 
   var seam = Seam { splits: [], is_exact: true, branching: 0 }
-  for at, value in values {
-    invariant every head: Text, tail: Text {
-      any_split_passes(seam.splits, head, tail)
-        == has_text(values[..at], head.bytes + separator + tail)
-    }
-
+  for value in values {
     :text(text) = value else continue
     splits = try Pattern { text, is_at_start: true, is_at_end: true }.splits(separator, limit)
     seam.branching = max(seam.branching, splits.size)
@@ -102,10 +97,6 @@ fn proper_prefixes(text: Str) -> Set<Value> {
 
   var prefixes = Set<Value>()
   for size in 0..text.size {
-    invariant every prefix: Text {
-      if prefix.size < size and text.starts_with(prefix) { prefixes.has(:text(prefix)) }
-    }
-
     if text.is_boundary(size) { prefixes.put(:text(text[..size])) }
   }
 
@@ -138,13 +129,4 @@ spec fn keeps_order(head: [u8], separator: [u8], tail: [u8], bound: [u8]) -> Boo
 
 proof fn appending_keeps_order(head: [u8], separator: [u8], tail: [u8], bound: [u8]) {
   claim keeps_order(head, separator, tail, bound)
-
-  shared_size = min(head.size, bound.size)
-  if head[..shared_size] == bound[..shared_size] {
-    less_past(head, bound, shared_size)
-    less_past(head + separator + tail, bound, shared_size)
-  } else {
-    less_before(head, bound, shared_size)
-    less_before(head + separator + tail, bound, shared_size)
-  }
 }

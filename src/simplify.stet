@@ -80,14 +80,7 @@ fn Group.add_simplified(edit self, parts: [Condition], are_negated: Bool) {
       == ((old self).is_undecided(record) and all_differ(parts, @is_any != are_negated, record))
   }
 
-  for at, part in parts {
-    invariant @is_any == old @is_any
-    invariant every record: Record {
-      @is_undecided(record)
-        == ((old self).is_undecided(record)
-          and all_differ(parts[..at], @is_any != are_negated, record))
-    }
-
+  for part in parts {
     match part {
       :all_of(inner) if @is_any == are_negated => @add_simplified(inner, are_negated)
       :any_of(inner) if @is_any != are_negated => @add_simplified(inner, are_negated)
@@ -117,15 +110,7 @@ fn Group.add_all(edit self, take parts: List<Condition>) {
       == ((old self).is_undecided(record) and all_differ(old parts, @is_any, record))
   }
 
-  for at, part in take parts {
-    invariant @is_any == old @is_any
-    invariant every record: Record {
-      @is_undecided(record)
-        == ((old self).is_undecided(record) and all_differ((old parts)[..at], @is_any, record))
-    }
-
-    @add(part)
-  }
+  for part in take parts { @add(part) }
 }
 
 fn Group.finish(self) -> Condition {
@@ -135,8 +120,9 @@ fn Group.finish(self) -> Condition {
   prove every record: Record {
     all_differ(subgroups, @is_any, record) == all_differ(@subgroups, @is_any, record)
   } by {
-    subset_differs(subgroups, @subgroups, @is_any, record)
+    // Each list is a subset of the other.
     subset_differs(@subgroups, subgroups, @is_any, record)
+    subset_differs(subgroups, @subgroups, @is_any, record)
   }
 
   from_parts(@is_any, from_atoms(conjoin(@atoms), @is_any) + subgroups)
