@@ -11,3 +11,9 @@
 3. A bound on a rounded number includes every old value that rounds into range, and no other.
 4. Simplifying a condition never changes which records match it.
 5. Conversion gives each field the value that my mapping describes, or fails. It never wraps or guesses.
+
+## Other rules
+- Simplifying reorders a group: tests of one field come first, sorted by name, and then nested groups.
+- An open bound stays open on the old field. So a number that overflows on that side passes the screen, and its conversion reports it.
+- A join keeps an empty part and its separator. If every part is missing, so is the joined field. A join of one source is just that source, whatever its kind.
+- Defining a field again replaces its source. A source always reads the old record, and never another new field.
