@@ -3,7 +3,7 @@
 
 pub module
 
-import ./src/condition
+import ./src/condition { mentions }
 import ./src/mapping as mappings
 import ./src/plan
 import ./src/scale
@@ -34,6 +34,9 @@ pub type UnknownField = plan.UnknownField
 // about `max_splits` for one text, the screen gets looser and the remainder decides.
 pub fn rewrite(wanted: Condition, mapping: Mapping, max_splits: Size = 256) -> Plan
     fails UnknownField {
+  claim succeeds == plan.names_known_fields(wanted, mapping)
+  claim if fails UnknownField { name } { mentions(wanted, name) and not mapping.fields.has(name) }
+
   plan.make_plan(wanted, mapping, max_splits)
 }
 

@@ -55,6 +55,14 @@ pub spec fn holds(condition: Condition, record: Record) -> Bool {
   }
 }
 
+pub spec fn mentions(condition: Condition, name: Str) -> Bool {
+  match condition {
+    :field(tested, _) => tested == name
+    :negated(inner) => mentions(inner, name)
+    :all_of(parts) | :any_of(parts) => any part in parts { mentions(part, name) }
+  }
+}
+
 // This needs an induction because equal sets may hold their values in different orders.
 pub proof fn equal_conditions_agree(a: Condition, b: Condition, record: Record) {
   claim if a == b { holds(a, record) == holds(b, record) }

@@ -1,6 +1,6 @@
-// Divisions a condition on today's shape into a screen for old records and a remainder.
+// Divides a condition on today's shape into a screen for old records and a remainder.
 
-import ./condition { Condition, equal_conditions_agree, holds }
+import ./condition { Condition, equal_conditions_agree, holds, mentions }
 import ./mapping { ConversionError, Mapping, converts_to }
 import ./pushdown { Lean, approximates, has_no_join, push_test }
 import ./simplify { members, simplify }
@@ -22,6 +22,7 @@ pub UnknownField is Shown {
 
 pub fn make_plan(wanted: Condition, mapping: Mapping, budget: Size) -> Plan fails UnknownField {
   claim succeeds == names_known_fields(wanted, mapping)
+  claim if fails UnknownField { name } { mentions(wanted, name) and not mapping.fields.has(name) }
   claim if succeeds { identical(result.mapping, mapping) }
   claim if succeeds { divides(wanted, mapping, result.screen, result.remainder) }
 
@@ -51,6 +52,9 @@ pub fn Plan.select(self, record: Record) -> Record? fails ConversionError {
 
 fn check_fields(condition: Condition, mapping: Mapping) fails UnknownField {
   claim succeeds == names_known_fields(condition, mapping)
+  claim if fails UnknownField { name } {
+    mentions(condition, name) and not mapping.fields.has(name)
+  }
 
   match condition {
     :field(name, _) => if not mapping.fields.has(name) { fail UnknownField { name } }
@@ -115,9 +119,7 @@ pub spec fn joins_nothing(mapping: Mapping) -> Bool {
 }
 
 pub spec fn names_known_fields(condition: Condition, mapping: Mapping) -> Bool {
-  match condition {
-    :field(name, _) => mapping.fields.has(name)
-    :negated(inner) => names_known_fields(inner, mapping)
-    :all_of(parts) | :any_of(parts) => every part in parts { names_known_fields(part, mapping) }
+  every name: Text {
+    if mentions(condition, name) { mapping.fields.has(name) }
   }
 }

@@ -37,6 +37,13 @@ test "an old name is refused, even where it couldn't change the answer" {
   expect rewrite(wanted, parcels()) fails UnknownField { name: "town" }
 }
 
+test "the name that's reported is the unknown one, however deep it lies" {
+  typo = Condition.negated(:any_of([is_late_name, field("kilo").at_least(3)]))
+  expect rewrite(:all_of([is_heavy, typo]), parcels()) fails UnknownField { name: "kilo" }
+}
+
+expect UnknownField { name: "kilo" }.text() == "today's shape has no field named kilo"
+
 test "select applies the screen, the conversion and the remainder" {
   plan = rewrite(:all_of([is_heavy, is_late_name]), parcels())
   expect plan.select(Map.of_pairs([("grams", :whole(2500)), ("first", :text("Mo"))]))
