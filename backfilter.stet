@@ -34,6 +34,8 @@ pub type UnknownField = plan.UnknownField
 // about `max_splits` for one text, the screen gets looser and the remainder decides.
 pub fn rewrite(wanted: Condition, mapping: Mapping, max_splits: Size = 256) -> Plan
     fails UnknownField {
+  claim terminates
+  claim never panics except ["deep recursion", "deep values"]
   claim succeeds == plan.names_known_fields(wanted, mapping)
   claim if fails UnknownField { name } { mentions(wanted, name) and not mapping.fields.has(name) }
 

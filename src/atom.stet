@@ -16,15 +16,21 @@ pub spec fn all_hold(atoms: [Atom], record: Record) -> Bool {
   every atom in atoms { atom_holds(atom, record) }
 }
 
+pub spec fn any_is_about(atoms: [Atom], name: Str) -> Bool {
+  any atom in atoms { atom.field == name }
+}
+
 // Only neighbors in sorted order are compared, so that a long list doesn't take quadratic time.
 // Atoms that contradict each other become one whose test is impossible.
 pub fn conjoin(atoms: [Atom]) -> List<Atom> {
   claim every record: Record { all_hold(result, record) == all_hold(atoms, record) }
+  claim every atom in result { any_is_about(atoms, atom.field) }
 
   sorted = atoms.sorted_by(atom => (atom.field[..], atom.is_negated, sort_key(atom.test)))
   var kept = List<Atom>()
   for at, atom in sorted {
     invariant every record: Record { all_hold(kept, record) == all_hold(sorted[..at], record) }
+    invariant every each in kept { any_is_about(atoms, each.field) }
 
     add(edit kept, atom)
   }
@@ -50,12 +56,19 @@ fn add(edit kept: List<Atom>, atom: Atom) {
     all_hold(kept, record) == (all_hold(old kept, record) and atom_holds(atom, record))
   }
 
+  claim every each in kept {
+    each.field == atom.field or any_is_about(old kept, each.field)
+  }
+
   var newest = copy atom
   while kept.pop() is some(popped) {
     invariant every record: Record {
       (all_hold(kept, record) and atom_holds(newest, record))
         == (all_hold(old kept, record) and atom_holds(atom, record))
     }
+
+    invariant newest.field == atom.field
+    invariant every each in kept { any_is_about(old kept, each.field) }
 
     var last = popped
     if last.field != newest.field or not last.absorb(newest) {

@@ -63,6 +63,10 @@ pub spec fn mentions(condition: Condition, name: Str) -> Bool {
   }
 }
 
+pub spec fn any_mentions(parts: [Condition], name: Str) -> Bool {
+  any part in parts { mentions(part, name) }
+}
+
 // This needs an induction because equal sets may hold their values in different orders.
 pub proof fn equal_conditions_agree(a: Condition, b: Condition, record: Record) {
   claim if a == b { holds(a, record) == holds(b, record) }

@@ -68,6 +68,7 @@ type Division { screen: Condition, remainder: Condition }
 // The truth lies between the narrow condition and the wide one. So if those are the same, nothing
 // is left to check.
 fn divide(wanted: Condition, mapping: Mapping, budget: Size) -> Division {
+  proved require names_known_fields(wanted, mapping)
   claim divides(wanted, mapping, result.screen, result.remainder)
 
   wide = simplify(push(wanted, mapping, :wide, budget))
@@ -83,6 +84,7 @@ fn divide(wanted: Condition, mapping: Mapping, budget: Size) -> Division {
 }
 
 fn push(condition: Condition, mapping: Mapping, lean: Lean, budget: Size) -> Condition {
+  proved require names_known_fields(condition, mapping)
   claim every record: Record, converted: Record {
     if converts_to(mapping, record, converted) {
       approximates(lean, joins_nothing(mapping), holds(result, record), holds(condition, converted))

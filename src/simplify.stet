@@ -1,13 +1,17 @@
 // Shortens a condition without changing which records match it.
 
-import ./atom { Atom, all_hold, atom_holds, conjoin }
-import ./condition { Condition, equal_conditions_agree, holds }
+import ./atom { Atom, all_hold, any_is_about, atom_holds, conjoin }
+import ./condition { Condition, any_mentions, equal_conditions_agree, holds, mentions }
 import ./value { Record, Test }
 
 // In the result, only a test of one field is ever negated. No group has just one part, or a part
 // that's constant or a group of the same kind.
 pub fn simplify(condition: Condition) -> Condition {
   claim every record: Record { holds(result, record) == holds(condition, record) }
+
+  claim every name: Text {
+    if mentions(result, name) { mentions(condition, name) }
+  }
 
   simplified(condition, false)
 }
@@ -16,6 +20,10 @@ pub fn simplify(condition: Condition) -> Condition {
 pub fn members(take condition: Condition, is_any: Bool) -> List<Condition> {
   claim every record: Record {
     all_differ(result, is_any, record) == (holds(old condition, record) != is_any)
+  }
+
+  claim every name: Text {
+    if any_mentions(result, name) { mentions(old condition, name) }
   }
 
   match take condition {
@@ -30,6 +38,10 @@ fn simplified(condition: Condition, is_negated: Bool) -> Condition {
     holds(result, record) == (holds(condition, record) != is_negated)
   }
 
+  claim every name: Text {
+    if mentions(result, name) { mentions(condition, name) }
+  }
+
   match condition {
     :field(field, test) => from_atom(Atom { field, test, is_negated })
     :negated(inner) => simplified(inner, not is_negated)
@@ -41,6 +53,10 @@ fn simplified(condition: Condition, is_negated: Bool) -> Condition {
 fn from_atom(atom: Atom) -> Condition {
   claim every record: Record { holds(result, record) == atom_holds(atom, record) }
 
+  claim every name: Text {
+    if mentions(result, name) { name == atom.field }
+  }
+
   test = if atom.test is :between(low, high) { Test.range(low, high) } else { atom.test }
   if test == Test.impossible() { return Condition.constant(atom.is_negated) }
 
@@ -51,6 +67,10 @@ fn from_atom(atom: Atom) -> Condition {
 fn grouped(is_any: Bool, parts: [Condition], are_negated: Bool) -> Condition {
   claim every record: Record {
     (holds(result, record) != is_any) == all_differ(parts, is_any != are_negated, record)
+  }
+
+  claim every name: Text {
+    if mentions(result, name) { any_mentions(parts, name) }
   }
 
   var group = Group { is_any }
@@ -67,6 +87,10 @@ spec fn Group.is_undecided(self, record: Record) -> Bool {
   all_hold(@atoms, record) and all_differ(@subgroups, @is_any, record)
 }
 
+spec fn Group.is_about(self, name: Str) -> Bool {
+  any_is_about(@atoms, name) or any_mentions(@subgroups, name)
+}
+
 spec fn all_differ(parts: [Condition], answer: Bool, record: Record) -> Bool {
   every part in parts { holds(part, record) != answer }
 }
@@ -78,6 +102,10 @@ fn Group.add_simplified(edit self, parts: [Condition], are_negated: Bool) {
   claim every record: Record {
     @is_undecided(record)
       == ((old self).is_undecided(record) and all_differ(parts, @is_any != are_negated, record))
+  }
+
+  claim every name: Text {
+    if @is_about(name) { (old self).is_about(name) or any_mentions(parts, name) }
   }
 
   for part in parts {
@@ -96,6 +124,10 @@ fn Group.add(edit self, take part: Condition) {
       == ((old self).is_undecided(record) and holds(old part, record) != @is_any)
   }
 
+  claim every name: Text {
+    if @is_about(name) { (old self).is_about(name) or mentions(old part, name) }
+  }
+
   match take part {
     :field(field, test) => @atoms.push(Atom { field, test, is_negated: @is_any })
     :negated(:field(field, test)) => @atoms.push(Atom { field, test, is_negated: not @is_any })
@@ -110,11 +142,19 @@ fn Group.add_all(edit self, take parts: List<Condition>) {
       == ((old self).is_undecided(record) and all_differ(old parts, @is_any, record))
   }
 
+  claim every name: Text {
+    if @is_about(name) { (old self).is_about(name) or any_mentions(old parts, name) }
+  }
+
   for part in take parts { @add(part) }
 }
 
 fn Group.finish(self) -> Condition {
   claim every record: Record { (holds(result, record) != @is_any) == @is_undecided(record) }
+
+  claim every name: Text {
+    if mentions(result, name) { @is_about(name) }
+  }
 
   subgroups = distinct(@subgroups)
   prove every record: Record {
@@ -133,6 +173,10 @@ fn from_atoms(atoms: [Atom], is_negated: Bool) -> List<Condition> {
     all_differ(result, is_negated, record) == all_hold(atoms, record)
   }
 
+  claim every name: Text {
+    if any_mentions(result, name) { any_is_about(atoms, name) }
+  }
+
   atoms.map(atom => from_atom(Atom { ..atom, is_negated: atom.is_negated != is_negated }))
 }
 
@@ -141,13 +185,20 @@ fn from_parts(is_any: Bool, take parts: List<Condition>) -> Condition {
     (holds(result, record) != is_any) == all_differ(old parts, is_any, record)
   }
 
+  claim every name: Text {
+    if mentions(result, name) { any_mentions(old parts, name) }
+  }
+
   if parts.any(part => part.is_constant(is_any)) { return Condition.constant(is_any) }
   if parts is [only] { return only }
   if is_any { :any_of(parts) } else { :all_of(parts) }
 }
 
 fn distinct(parts: [Condition]) -> List<Condition> {
-  claim every part in result { parts.has(part) }
+  claim every part in result {
+    any given in parts { identical(part, given) }
+  }
+
   claim every part in parts { result.has(part) }
 
   if parts.size <= 1 { return parts }
