@@ -1,7 +1,7 @@
 // The package's promises, stated with the calls that its users make.
 
 import ./backfilter { Condition, Mapping, Record, rewrite }
-import ./src/plan as planning
+import ./src/plan { names_no_join }
 
 pub proof fn screen_loses_no_match(
   wanted: Condition,
@@ -48,8 +48,14 @@ pub proof fn only_a_join_loosens_the_screen(
 ) {
   claim if rewrite(wanted, mapping, limit) returns plan
       and mapping.convert(record) returns converted {
-    if plan.is_exact() or planning.joins_nothing(mapping) {
+    if plan.is_exact() or names_no_join(wanted, mapping) {
       plan.screen.matches(record) == wanted.matches(converted)
     }
+  }
+}
+
+pub proof fn only_a_join_leaves_a_remainder(wanted: Condition, mapping: Mapping, limit: Size) {
+  claim if rewrite(wanted, mapping, limit) returns plan {
+    if names_no_join(wanted, mapping) { plan.is_exact() }
   }
 }

@@ -2,7 +2,7 @@
 
 import ./condition { Condition, equal_conditions_agree, holds, mentions }
 import ./mapping { ConversionError, Mapping, converts_to }
-import ./pushdown { Lean, approximates, has_no_join, push_test }
+import ./pushdown { Lean, approximates, has_no_join, is_joined, push_test }
 import ./simplify { members, simplify }
 import ./value { Record }
 
@@ -25,17 +25,16 @@ pub fn make_plan(wanted: Condition, mapping: Mapping, budget: Size) -> Plan fail
   claim if fails UnknownField { name } { mentions(wanted, name) and not mapping.fields.has(name) }
   claim if succeeds { identical(result.mapping, mapping) }
   claim if succeeds { divides(wanted, mapping, result.screen, result.remainder) }
+  claim if succeeds and names_no_join(wanted, mapping) { result.is_exact() }
 
   // A misspelled or outdated name would otherwise silently match nothing.
   check_fields(wanted, mapping)
 
   requirements = members(simplify(wanted), is_any: false)
   divisions = requirements.map(part => divide(part, mapping, budget))
-  Plan {
-    screen: simplify(:all_of(divisions.map(part => part.screen))),
-    remainder: simplify(:all_of(divisions.map(part => part.remainder))),
-    mapping,
-  }
+  screen = intersection(divisions.map(part => part.screen))
+  remainder = intersection(divisions.map(part => part.remainder))
+  Plan { screen, remainder, mapping }
 }
 
 // Returns true if the screen alone decides, and there's nothing to check after conversion.
@@ -63,6 +62,17 @@ fn check_fields(condition: Condition, mapping: Mapping) fails UnknownField {
   }
 }
 
+fn intersection(take parts: List<Condition>) -> Condition {
+  claim every record: Record {
+    holds(result, record) == every part in old parts { holds(part, record) }
+  }
+
+  claim if every part in old parts { part.is_constant(true) } { result.is_constant(true) }
+
+  if parts.all(part => part.is_constant(true)) { return Condition.constant(true) }
+  simplify(:all_of(parts))
+}
+
 type Division { screen: Condition, remainder: Condition }
 
 // The truth lies between the narrow condition and the wide one. So if those are the same, nothing
@@ -70,8 +80,13 @@ type Division { screen: Condition, remainder: Condition }
 fn divide(wanted: Condition, mapping: Mapping, budget: Size) -> Division {
   proved require names_known_fields(wanted, mapping)
   claim divides(wanted, mapping, result.screen, result.remainder)
+  claim if names_no_join(wanted, mapping) { result.remainder.is_constant(true) }
 
   wide = simplify(push(wanted, mapping, :wide, budget))
+  if not reaches_join(wanted, mapping) {
+    return Division { screen: wide, remainder: Condition.constant(true) }
+  }
+
   narrow = simplify(push(wanted, mapping, :narrow, budget))
   prove every record: Record {
     if wide == narrow { holds(wide, record) == holds(narrow, record) }
@@ -83,11 +98,27 @@ fn divide(wanted: Condition, mapping: Mapping, budget: Size) -> Division {
   Division { screen: wide, remainder }
 }
 
+fn reaches_join(condition: Condition, mapping: Mapping) -> Bool {
+  claim result != names_no_join(condition, mapping)
+
+  match condition {
+    :field(name, _) => mapping.fields.get(name) is some(source) and is_joined(source)
+    :negated(inner) => reaches_join(inner, mapping)
+    :all_of(parts) | :any_of(parts) => parts.any(part => reaches_join(part, mapping))
+  }
+}
+
 fn push(condition: Condition, mapping: Mapping, lean: Lean, budget: Size) -> Condition {
   proved require names_known_fields(condition, mapping)
   claim every record: Record, converted: Record {
     if converts_to(mapping, record, converted) {
-      approximates(lean, joins_nothing(mapping), holds(result, record), holds(condition, converted))
+      approximates(lean, false, holds(result, record), holds(condition, converted))
+    }
+  }
+
+  claim every record: Record, converted: Record {
+    if converts_to(mapping, record, converted) and names_no_join(condition, mapping) {
+      holds(result, record) == holds(condition, converted)
     }
   }
 
@@ -111,13 +142,14 @@ spec fn divides(
   every record: Record, converted: Record {
     if converts_to(mapping, record, converted) {
       holds(wanted, converted) == (holds(screen, record) and holds(remainder, converted))
-        and (holds(wanted, converted) == holds(screen, record) or not joins_nothing(mapping))
     }
   }
 }
 
-pub spec fn joins_nothing(mapping: Mapping) -> Bool {
-  every _, source in mapping.fields { has_no_join(source) }
+pub spec fn names_no_join(condition: Condition, mapping: Mapping) -> Bool {
+  every name, source in mapping.fields {
+    if mentions(condition, name) { has_no_join(source) }
+  }
 }
 
 pub spec fn names_known_fields(condition: Condition, mapping: Mapping) -> Bool {

@@ -29,6 +29,16 @@ pub spec fn has_no_join(source: Source) -> Bool {
   }
 }
 
+pub fn is_joined(source: Source) -> Bool {
+  claim result != has_no_join(source)
+
+  match source {
+    :stored(_) | :constant(_) => false
+    :defaulted(inner, _) | :scaled(inner, _) | :recoded(inner, _) => is_joined(inner)
+    :joined(_, _, _) => true
+  }
+}
+
 // `budget` limits the ways in which one text is split. Each split of a join is split again by the
 // joins inside it, so they share the budget, or the condition could grow exponentially.
 // allow(deep-input): it only goes as deep as the source does.
