@@ -2,7 +2,7 @@
 // must all hold, by combining those that are about the same field.
 
 import ./algebra
-import ./value { Record, Test, Value, passes }
+import ./value { PartialRecord, Record, Test, Value, passes }
 
 pub data Atom { field: Text, test: Test, is_negated: Bool }
 
@@ -16,6 +16,14 @@ pub spec fn all_hold(atoms: [Atom], record: Record) -> Bool {
   every atom in atoms { atom_holds(atom, record) }
 }
 
+pub spec fn atom_can_give(atom: Atom, answer: Bool, partial: PartialRecord) -> Bool {
+  partial.hidden.has(atom.field) or atom_holds(atom, partial.record) == answer
+}
+
+pub spec fn all_can_hold(atoms: [Atom], partial: PartialRecord) -> Bool {
+  every atom in atoms { atom_can_give(atom, true, partial) }
+}
+
 pub spec fn any_is_about(atoms: [Atom], name: Str) -> Bool {
   any atom in atoms { atom.field == name }
 }
@@ -24,12 +32,20 @@ pub spec fn any_is_about(atoms: [Atom], name: Str) -> Bool {
 // Atoms that contradict each other become one whose test is impossible.
 pub fn conjoin(atoms: [Atom]) -> List<Atom> {
   claim every record: Record { all_hold(result, record) == all_hold(atoms, record) }
+  claim every partial: PartialRecord {
+    all_can_hold(result, partial) == all_can_hold(atoms, partial)
+  }
+
   claim every atom in result { any_is_about(atoms, atom.field) }
 
   sorted = atoms.sorted_by(atom => (atom.field[..], atom.is_negated, sort_key(atom.test)))
   var kept = List<Atom>()
   for at, atom in sorted {
     invariant every record: Record { all_hold(kept, record) == all_hold(sorted[..at], record) }
+    invariant every partial: PartialRecord {
+      all_can_hold(kept, partial) == all_can_hold(sorted[..at], partial)
+    }
+
     invariant every each in kept { any_is_about(atoms, each.field) }
 
     add(edit kept, atom)
@@ -56,6 +72,11 @@ fn add(edit kept: List<Atom>, atom: Atom) {
     all_hold(kept, record) == (all_hold(old kept, record) and atom_holds(atom, record))
   }
 
+  claim every partial: PartialRecord {
+    all_can_hold(kept, partial)
+      == (all_can_hold(old kept, partial) and atom_can_give(atom, true, partial))
+  }
+
   claim every each in kept {
     each.field == atom.field or any_is_about(old kept, each.field)
   }
@@ -65,6 +86,11 @@ fn add(edit kept: List<Atom>, atom: Atom) {
     invariant every record: Record {
       (all_hold(kept, record) and atom_holds(newest, record))
         == (all_hold(old kept, record) and atom_holds(atom, record))
+    }
+
+    invariant every partial: PartialRecord {
+      (all_can_hold(kept, partial) and atom_can_give(newest, true, partial))
+        == (all_can_hold(old kept, partial) and atom_can_give(atom, true, partial))
     }
 
     invariant newest.field == atom.field

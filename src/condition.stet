@@ -1,6 +1,6 @@
 // Conditions on a record, and what it means for one to hold.
 
-import ./value { Record, Test, passes }
+import ./value { PartialRecord, Record, Test, passes }
 
 pub type Condition =
   | field(Text, Test)
@@ -55,6 +55,30 @@ pub spec fn holds(condition: Condition, record: Record) -> Bool {
   }
 }
 
+// False if the fields that aren't hidden are enough to rule out that answer.
+pub spec fn can_give(condition: Condition, answer: Bool, partial: PartialRecord) -> Bool {
+  match condition {
+    :field(name, test) =>
+      partial.hidden.has(name) or passes(test, partial.record.get(name)) == answer
+    :negated(inner) => can_give(inner, not answer, partial)
+    :all_of(parts) => parts_can_give(parts, answer, not answer, partial)
+    :any_of(parts) => parts_can_give(parts, answer, answer, partial)
+  }
+}
+
+pub spec fn parts_can_give(
+  parts: [Condition],
+  answer: Bool,
+  is_one_enough: Bool,
+  partial: PartialRecord,
+) -> Bool {
+  if is_one_enough {
+    any part in parts { can_give(part, answer, partial) }
+  } else {
+    every part in parts { can_give(part, answer, partial) }
+  }
+}
+
 pub spec fn mentions(condition: Condition, name: Str) -> Bool {
   match condition {
     :field(tested, _) => tested == name
@@ -77,6 +101,29 @@ pub proof fn equal_conditions_agree(a: Condition, b: Condition, record: Record) 
     (:all_of(left), :all_of(right)) | (:any_of(left), :any_of(right)) => {
       prove every at in 0..left.size { holds(left[at], record) == holds(right[at], record) } by {
         equal_conditions_agree(left[at], right[at], record)
+      }
+    }
+    else => {}
+  }
+}
+
+pub proof fn equal_conditions_give_alike(
+  a: Condition,
+  b: Condition,
+  answer: Bool,
+  partial: PartialRecord,
+) {
+  claim if a == b { can_give(a, answer, partial) == can_give(b, answer, partial) }
+
+  if a != b { return }
+  match (a, b) {
+    (:negated(left), :negated(right)) =>
+      equal_conditions_give_alike(left, right, not answer, partial)
+    (:all_of(left), :all_of(right)) | (:any_of(left), :any_of(right)) => {
+      prove every at in 0..left.size {
+        can_give(left[at], answer, partial) == can_give(right[at], answer, partial)
+      } by {
+        equal_conditions_give_alike(left[at], right[at], answer, partial)
       }
     }
     else => {}

@@ -1,8 +1,11 @@
 // Shortens a condition without changing which records match it.
 
-import ./atom { Atom, all_hold, any_is_about, atom_holds, conjoin }
-import ./condition { Condition, any_mentions, equal_conditions_agree, holds, mentions }
-import ./value { Record, Test }
+import ./atom { Atom, all_can_hold, all_hold, any_is_about, atom_can_give, atom_holds, conjoin }
+import ./condition {
+  Condition, any_mentions, can_give, equal_conditions_agree, equal_conditions_give_alike, holds,
+  mentions, parts_can_give,
+}
+import ./value { PartialRecord, Record, Test }
 
 // In the result, only a test of one field is ever negated. No group has just one part, or a part
 // that's constant or a group of the same kind.
@@ -11,6 +14,10 @@ pub fn simplify(condition: Condition) -> Condition {
 
   claim every name: Text {
     if mentions(result, name) { mentions(condition, name) }
+  }
+
+  claim every partial: PartialRecord {
+    if can_give(result, true, partial) { can_give(condition, true, partial) }
   }
 
   simplified(condition, false)
@@ -24,6 +31,10 @@ pub fn members(take condition: Condition, is_any: Bool) -> List<Condition> {
 
   claim every name: Text {
     if any_mentions(result, name) { mentions(old condition, name) }
+  }
+
+  claim every partial: PartialRecord {
+    parts_can_give(result, true, is_any, partial) == can_give(old condition, true, partial)
   }
 
   match take condition {
@@ -42,6 +53,10 @@ fn simplified(condition: Condition, is_negated: Bool) -> Condition {
     if mentions(result, name) { mentions(condition, name) }
   }
 
+  claim every partial: PartialRecord {
+    if can_give(result, true, partial) { can_give(condition, not is_negated, partial) }
+  }
+
   match condition {
     :field(field, test) => from_atom(Atom { field, test, is_negated })
     :negated(inner) => simplified(inner, not is_negated)
@@ -55,6 +70,10 @@ fn from_atom(atom: Atom) -> Condition {
 
   claim every name: Text {
     if mentions(result, name) { name == atom.field }
+  }
+
+  claim every partial: PartialRecord {
+    if can_give(result, true, partial) { atom_can_give(atom, true, partial) }
   }
 
   test = if atom.test is :between(low, high) { Test.range(low, high) } else { atom.test }
@@ -71,6 +90,10 @@ fn grouped(is_any: Bool, parts: [Condition], are_negated: Bool) -> Condition {
 
   claim every name: Text {
     if mentions(result, name) { any_mentions(parts, name) }
+  }
+
+  claim every partial: PartialRecord {
+    if can_give(result, true, partial) { parts_can_give(parts, not are_negated, is_any, partial) }
   }
 
   var group = Group { is_any }
@@ -91,6 +114,20 @@ spec fn Group.is_about(self, name: Str) -> Bool {
   any_is_about(@atoms, name) or any_mentions(@subgroups, name)
 }
 
+spec fn Group.can_match(self, partial: PartialRecord) -> Bool {
+  by_atoms = if @is_any {
+    any atom in @atoms { atom_can_give(atom, false, partial) }
+  } else {
+    all_can_hold(@atoms, partial)
+  }
+
+  combined(@is_any, by_atoms, parts_can_give(@subgroups, true, @is_any, partial))
+}
+
+spec fn combined(is_any: Bool, a: Bool, b: Bool) -> Bool {
+  if is_any { a or b } else { a and b }
+}
+
 spec fn all_differ(parts: [Condition], answer: Bool, record: Record) -> Bool {
   every part in parts { holds(part, record) != answer }
 }
@@ -106,6 +143,16 @@ fn Group.add_simplified(edit self, parts: [Condition], are_negated: Bool) {
 
   claim every name: Text {
     if @is_about(name) { (old self).is_about(name) or any_mentions(parts, name) }
+  }
+
+  claim every partial: PartialRecord {
+    if @can_match(partial) {
+      combined(
+        @is_any,
+        (old self).can_match(partial),
+        parts_can_give(parts, not are_negated, @is_any, partial),
+      )
+    }
   }
 
   for part in parts {
@@ -128,6 +175,12 @@ fn Group.add(edit self, take part: Condition) {
     if @is_about(name) { (old self).is_about(name) or mentions(old part, name) }
   }
 
+  claim every partial: PartialRecord {
+    if @can_match(partial) {
+      combined(@is_any, (old self).can_match(partial), can_give(old part, true, partial))
+    }
+  }
+
   match take part {
     :field(field, test) => @atoms.push(Atom { field, test, is_negated: @is_any })
     :negated(:field(field, test)) => @atoms.push(Atom { field, test, is_negated: not @is_any })
@@ -146,6 +199,16 @@ fn Group.add_all(edit self, take parts: List<Condition>) {
     if @is_about(name) { (old self).is_about(name) or any_mentions(old parts, name) }
   }
 
+  claim every partial: PartialRecord {
+    if @can_match(partial) {
+      combined(
+        @is_any,
+        (old self).can_match(partial),
+        parts_can_give(old parts, true, @is_any, partial),
+      )
+    }
+  }
+
   for part in take parts { @add(part) }
 }
 
@@ -156,6 +219,10 @@ fn Group.finish(self) -> Condition {
     if mentions(result, name) { @is_about(name) }
   }
 
+  claim every partial: PartialRecord {
+    if can_give(result, true, partial) { @can_match(partial) }
+  }
+
   subgroups = distinct(@subgroups)
   prove every record: Record {
     all_differ(subgroups, @is_any, record) == all_differ(@subgroups, @is_any, record)
@@ -163,6 +230,16 @@ fn Group.finish(self) -> Condition {
     // Each list is a subset of the other.
     subset_differs(@subgroups, subgroups, @is_any, record)
     subset_differs(subgroups, @subgroups, @is_any, record)
+  }
+
+  prove every partial: PartialRecord {
+    every a in subgroups {
+      every b in @subgroups {
+        if a == b { can_give(a, true, partial) == can_give(b, true, partial) }
+      }
+    }
+  } by {
+    equal_conditions_give_alike(a, b, true, partial)
   }
 
   from_parts(@is_any, from_atoms(conjoin(@atoms), @is_any) + subgroups)
@@ -177,6 +254,16 @@ fn from_atoms(atoms: [Atom], is_negated: Bool) -> List<Condition> {
     if any_mentions(result, name) { any_is_about(atoms, name) }
   }
 
+  claim every partial: PartialRecord {
+    if parts_can_give(result, true, is_negated, partial) {
+      if is_negated {
+        any atom in atoms { atom_can_give(atom, false, partial) }
+      } else {
+        all_can_hold(atoms, partial)
+      }
+    }
+  }
+
   atoms.map(atom => from_atom(Atom { ..atom, is_negated: atom.is_negated != is_negated }))
 }
 
@@ -187,6 +274,10 @@ fn from_parts(is_any: Bool, take parts: List<Condition>) -> Condition {
 
   claim every name: Text {
     if mentions(result, name) { any_mentions(old parts, name) }
+  }
+
+  claim every partial: PartialRecord {
+    if can_give(result, true, partial) { parts_can_give(old parts, true, is_any, partial) }
   }
 
   if parts.any(part => part.is_constant(is_any)) { return Condition.constant(is_any) }

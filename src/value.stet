@@ -17,6 +17,9 @@ pub Value is Shown {
 // A field that has no value is left out.
 pub type Record = Map<Text, Value>
 
+// A record with some fields covered up, so that each test of one of those could go either way.
+pub spec data PartialRecord { record: Record, hidden: List<Text> }
+
 // Text is compared byte by byte. `between` includes both ends, and an end that's at Int's limit is
 // an open one.
 pub type Test =
