@@ -1,7 +1,9 @@
 // The package's promises, stated with the calls that its users make.
 
-import ./backfilter { Condition, Mapping, Record, rewrite }
-import ./src/plan { names_no_join }
+import ./backfilter { Condition, Mapping, Record, field, rewrite }
+import ./src/condition { can_give, hiding_other_fields_changes_nothing }
+import ./src/plan { names_no_join, with_joins_hidden }
+import ./src/scale { scaled }
 
 pub proof fn screen_loses_no_match(
   wanted: Condition,
@@ -39,7 +41,6 @@ pub proof fn select_finds_the_matches(
   }
 }
 
-// This covers every bound on a scaled number, however it's rounded.
 pub proof fn only_a_join_loosens_the_screen(
   wanted: Condition,
   mapping: Mapping,
@@ -57,5 +58,58 @@ pub proof fn only_a_join_loosens_the_screen(
 pub proof fn only_a_join_leaves_a_remainder(wanted: Condition, mapping: Mapping, limit: Size) {
   claim if rewrite(wanted, mapping, limit) returns plan {
     if names_no_join(wanted, mapping) { plan.is_exact() }
+  }
+}
+
+// However a condition mixes joined fields with others, the screen excludes every record that the
+// others rule out.
+pub proof fn screen_uses_every_unjoined_test(
+  wanted: Condition,
+  mapping: Mapping,
+  limit: Size,
+  record: Record,
+) {
+  claim if rewrite(wanted, mapping, limit) returns plan
+      and mapping.convert(record) returns converted {
+    if plan.screen.matches(record) {
+      can_give(wanted, true, with_joins_hidden(converted, mapping))
+    }
+  }
+}
+
+// The commonest case of that, as in README.md's example: a bound on kilos beside a test of a name.
+pub proof fn screen_enforces_each_unjoined_part(
+  parts: List<Condition>,
+  part: Condition,
+  mapping: Mapping,
+  limit: Size,
+  record: Record,
+) {
+  require any given in parts { identical(given, part) }
+  require names_no_join(part, mapping)
+  claim if rewrite(:all_of(parts), mapping, limit) returns plan
+      and mapping.convert(record) returns converted {
+    if plan.screen.matches(record) { part.matches(converted) }
+  }
+
+  if mapping.convert(record) returns converted {
+    hiding_other_fields_changes_nothing(part, true, with_joins_hidden(converted, mapping))
+  }
+}
+
+// Rule 3 in plain arithmetic, whatever else the mapping holds.
+pub proof fn bound_passes_just_what_rounds_into_range(
+  name: Text,
+  low: Int,
+  high: Int,
+  mapping: Mapping,
+  limit: Size,
+  record: Record,
+) {
+  claim if mapping.fields.get(name) is some(:scaled(:stored(old_name), scale))
+      and record.get(old_name) is some(:whole(number))
+      and mapping.convert(record) succeeds {
+    rewrite(field(name).between(low, high), mapping, limit).screen.matches(record)
+      == (low <= scaled(scale, number) <= high)
   }
 }

@@ -91,6 +91,27 @@ pub spec fn any_mentions(parts: [Condition], name: Str) -> Bool {
   any part in parts { mentions(part, name) }
 }
 
+pub proof fn hiding_other_fields_changes_nothing(
+  condition: Condition,
+  answer: Bool,
+  partial: PartialRecord,
+) {
+  require every name in partial.hidden { not mentions(condition, name) }
+  claim can_give(condition, answer, partial) == (holds(condition, partial.record) == answer)
+
+  match condition {
+    :field(_, _) => {}
+    :negated(inner) => hiding_other_fields_changes_nothing(inner, not answer, partial)
+    :all_of(parts) | :any_of(parts) => {
+      prove every part in parts {
+        can_give(part, answer, partial) == (holds(part, partial.record) == answer)
+      } by {
+        hiding_other_fields_changes_nothing(part, answer, partial)
+      }
+    }
+  }
+}
+
 // This needs an induction because equal sets may hold their values in different orders.
 pub proof fn equal_conditions_agree(a: Condition, b: Condition, record: Record) {
   claim if a == b { holds(a, record) == holds(b, record) }

@@ -1,10 +1,10 @@
 // Divides a condition on today's shape into a screen for old records and a remainder.
 
-import ./condition { Condition, equal_conditions_agree, holds, mentions }
+import ./condition { Condition, can_give, equal_conditions_agree, holds, mentions }
 import ./mapping { ConversionError, Mapping, converts_to }
 import ./pushdown { Lean, approximates, has_no_join, is_joined, push_test }
 import ./simplify { members, simplify }
-import ./value { Record }
+import ./value { PartialRecord, Record }
 
 pub type Plan {
   // A condition on the old shape. A record that doesn't match it needn't be converted.
@@ -25,6 +25,7 @@ pub fn make_plan(wanted: Condition, mapping: Mapping, budget: Size) -> Plan fail
   claim if fails UnknownField { name } { mentions(wanted, name) and not mapping.fields.has(name) }
   claim if succeeds { identical(result.mapping, mapping) }
   claim if succeeds { divides(wanted, mapping, result.screen, result.remainder) }
+  claim if succeeds { is_tight(wanted, mapping, result.screen) }
   claim if succeeds and names_no_join(wanted, mapping) { result.is_exact() }
 
   // A misspelled or outdated name would otherwise silently match nothing.
@@ -80,6 +81,7 @@ type Division { screen: Condition, remainder: Condition }
 fn divide(wanted: Condition, mapping: Mapping, budget: Size) -> Division {
   proved require names_known_fields(wanted, mapping)
   claim divides(wanted, mapping, result.screen, result.remainder)
+  claim is_tight(wanted, mapping, result.screen)
   claim if names_no_join(wanted, mapping) { result.remainder.is_constant(true) }
 
   wide = simplify(push(wanted, mapping, :wide, budget))
@@ -122,6 +124,12 @@ fn push(condition: Condition, mapping: Mapping, lean: Lean, budget: Size) -> Con
     }
   }
 
+  claim every record: Record, converted: Record {
+    if converts_to(mapping, record, converted) {
+      can_give(condition, holds(result, record), with_joins_hidden(converted, mapping))
+    }
+  }
+
   match condition {
     :field(name, test) => {
       source = mapping.fields.get(name) else panic("check_fields has passed every name")
@@ -144,6 +152,21 @@ spec fn divides(
       holds(wanted, converted) == (holds(screen, record) and holds(remainder, converted))
     }
   }
+}
+
+// The screen only passes a record that could match, for all that its unjoined fields show.
+spec fn is_tight(wanted: Condition, mapping: Mapping, screen: Condition) -> Bool {
+  every record: Record, converted: Record {
+    if converts_to(mapping, record, converted) and holds(screen, record) {
+      can_give(wanted, true, with_joins_hidden(converted, mapping))
+    }
+  }
+}
+
+pub spec fn with_joins_hidden(converted: Record, mapping: Mapping) -> PartialRecord {
+  hidden = mapping.fields.keys()
+    .filter(name => mapping.fields.get(name) is some(source) and not has_no_join(source))
+  PartialRecord { record: converted, hidden }
 }
 
 pub spec fn names_no_join(condition: Condition, mapping: Mapping) -> Bool {
