@@ -2,6 +2,7 @@
 
 import ./backfilter { Condition, Mapping, Record, field, rewrite }
 import ./src/condition { can_give, hiding_other_fields_changes_nothing }
+import ./src/mapping { can_convert, is_real }
 import ./src/plan { names_no_join, with_joins_hidden }
 import ./src/scale { scaled }
 
@@ -38,6 +39,21 @@ pub proof fn select_finds_the_matches(
   claim if rewrite(wanted, mapping, limit) returns plan
       and mapping.convert(record) returns converted {
     plan.select(record) == if wanted.matches(converted) { some(converted) } else { none }
+  }
+}
+
+pub proof fn unconvertible_record_is_never_a_match(
+  wanted: Condition,
+  mapping: Mapping,
+  limit: Size,
+  record: Record,
+) {
+  claim if rewrite(wanted, mapping, limit) returns plan and not can_convert(mapping, record) {
+    if plan.screen.matches(record) {
+      plan.select(record) fails error and is_real(error, mapping, record)
+    } else {
+      plan.select(record) is none
+    }
   }
 }
 

@@ -1,6 +1,6 @@
 // A mapping lists today's fields, each with its source in the old shape.
 
-import ./source { Problem, Source, is_convertible, value_of }
+import ./source { Problem, Source, has_problem, is_convertible, value_of }
 import ./value { Record }
 
 // An old field that no source uses is dropped.
@@ -33,8 +33,9 @@ pub fn Mapping.keep(edit self, names: [Str]) {
 
 // Returns an old record in today's shape.
 pub fn Mapping.convert(self, record: Record) -> Record fails ConversionError {
-  claim succeeds == every _, source in @fields { is_convertible(source, record) }
+  claim succeeds == can_convert(self, record)
   claim if succeeds { converts_to(self, record, result) }
+  claim if fails error { is_real(error, self, record) }
 
   var converted = Record()
   for name, source in @fields {
@@ -43,6 +44,17 @@ pub fn Mapping.convert(self, record: Record) -> Record fails ConversionError {
   }
 
   converted
+}
+
+pub spec fn can_convert(mapping: Mapping, record: Record) -> Bool {
+  every _, source in mapping.fields { is_convertible(source, record) }
+}
+
+// The field that the error names can't be made, and for the reason that it gives.
+pub spec fn is_real(error: ConversionError, mapping: Mapping, record: Record) -> Bool {
+  mapping.fields.get(error.field) is some(source)
+    and not is_convertible(source, record)
+    and has_problem(source, record, error.problem)
 }
 
 pub spec fn converts_to(mapping: Mapping, record: Record, converted: Record) -> Bool {

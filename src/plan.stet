@@ -1,7 +1,7 @@
 // Divides a condition on today's shape into a screen for old records and a remainder.
 
 import ./condition { Condition, can_give, equal_conditions_agree, holds, mentions }
-import ./mapping { ConversionError, Mapping, converts_to }
+import ./mapping { ConversionError, Mapping, can_convert, converts_to, is_real }
 import ./pushdown { Lean, approximates, has_no_join, is_joined, push_test }
 import ./simplify { members, simplify }
 import ./value { PartialRecord, Record }
@@ -44,6 +44,10 @@ pub fn Plan.is_exact(self) -> Bool { @remainder.is_constant(true) }
 // Returns an old record in today's shape if it matches. It's only converted if it passes the
 // screen.
 pub fn Plan.select(self, record: Record) -> Record? fails ConversionError {
+  claim fails == (holds(@screen, record) and not can_convert(@mapping, record))
+  claim if fails error { is_real(error, @mapping, record) }
+  claim if succeeds and result is some(found) { converts_to(@mapping, record, found) }
+
   if not @screen.matches(record) { return none }
 
   converted = @mapping.convert(record)

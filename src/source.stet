@@ -39,6 +39,7 @@ pub fn Source.merge(take self, categories: [Value], into: Value) -> Source {
 internal fn Source.evaluate(self, record: Record) -> Value? fails Problem {
   claim succeeds == is_convertible(self, record)
   claim if succeeds { result == value_of(self, record) }
+  claim if fails problem { has_problem(self, record, problem) }
 
   match self {
     :stored(name) => record.get(name)
@@ -71,6 +72,27 @@ pub spec fn is_convertible(source: Source, record: Record) -> Bool {
       and is_convertible(right, record)
       and can_join(value_of(left, record), separator, value_of(right, record))
   }
+}
+
+// Some step of the source is given a value that it can't take, for that reason.
+pub spec fn has_problem(source: Source, record: Record, problem: Problem) -> Bool {
+  match source {
+    :stored(_) | :constant(_) => false
+    :defaulted(inner, _) | :recoded(inner, _) => has_problem(inner, record, problem)
+    :scaled(inner, _) if not is_convertible(inner, record) => has_problem(inner, record, problem)
+    :scaled(inner, scale) => match value_of(inner, record) {
+      none => false
+      some(:whole(number)) => problem is :overflow and not fits(scaled(scale, number))
+      some(:text(_) | :flag(_)) => problem is :not_a_number
+    }
+    :joined(left, _, right) =>
+      spoils_join(left, record, problem) or spoils_join(right, record, problem)
+  }
+}
+
+spec fn spoils_join(part: Source, record: Record, problem: Problem) -> Bool {
+  if not is_convertible(part, record) { return has_problem(part, record, problem) }
+  problem is :not_text and value_of(part, record) is some(:whole(_) | :flag(_))
 }
 
 // This only means something if the record is convertible.

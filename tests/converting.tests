@@ -1,4 +1,4 @@
-import backfilter { ConversionError, Mapping, Record, Source, Value, join, stored }
+import backfilter { ConversionError, Mapping, Problem, Record, Source, Value, join, stored }
 
 fn made(source: Source, fields: [(Text, Value)]) -> Value? {
   var mapping = Mapping {}
@@ -64,5 +64,26 @@ test "a value that can't be converted fails, even under a default" {
   }
 }
 
+test "an error names the field that failed, and the innermost step's problem" {
+  var mapping = Mapping {}
+  mapping.keep(["a"])
+  mapping.define("label", join([stored("a"), stored("b").scale(2, 1, :floor)], " "))
+  mapping.keep(["b"])
+  (value, problem) = each(
+    (Value.flag(true), Problem.not_a_number),
+    (Value.whole(1 << 62), Problem.overflow),
+    (Value.whole(1), Problem.not_text),
+  )
+  expected = ConversionError { field: "label", problem }
+  expect mapping.convert(Map.of_pairs([("a", :text("x")), ("b", value)])) fails error
+    and error == expected
+}
+
 expect ConversionError { field: "name", problem: :not_text }.text()
   == "can't make the field name: only text can be joined"
+
+expect ConversionError { field: "kilos", problem: :not_a_number }.text()
+  == "can't make the field kilos: only a whole number can be scaled"
+
+expect ConversionError { field: "cents", problem: :overflow }.text()
+  == "can't make the field cents: the scaled number doesn't fit in 64 bits"
