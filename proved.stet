@@ -1,6 +1,6 @@
 // The package's promises, stated with the calls that its users make.
 
-import ./backfilter { Condition, Mapping, Record, field, rewrite }
+import ./backfilter { Condition, Mapping, Record, Value, field, rewrite }
 import ./src/condition { can_give, hiding_other_fields_changes_nothing }
 import ./src/mapping { can_convert, is_real }
 import ./src/plan { names_no_join, with_joins_hidden }
@@ -128,4 +128,46 @@ pub proof fn bound_passes_just_what_rounds_into_range(
     rewrite(field(name).between(low, high), mapping, limit).screen.matches(record)
       == (low <= scaled(scale, number) <= high)
   }
+}
+
+pub proof fn value_builders_match_as_described(
+  name: Text,
+  value: Value,
+  values: [Value],
+  record: Record,
+) {
+  spec found = record.get(name)
+
+  claim field(name).is_present().matches(record) == record.has(name)
+  claim field(name).is_missing().matches(record) != record.has(name)
+  claim field(name).equals(value).matches(record) == (found == value)
+  claim field(name).one_of(values).matches(record) == (found is some(held) and values.has(held))
+}
+
+pub proof fn number_builders_match_as_described(name: Text, low: Int, high: Int, record: Record) {
+  spec found = record.get(name)
+
+  claim field(name).between(low, high).matches(record)
+    == (found is some(:whole(number)) and low <= number <= high)
+  claim field(name).at_least(low).matches(record)
+    == (found is some(:whole(number)) and number >= low)
+  claim field(name).at_most(high).matches(record)
+    == (found is some(:whole(number)) and number <= high)
+  claim field(name).above(low).matches(record) == (found is some(:whole(number)) and number > low)
+  claim field(name).below(high).matches(record) == (found is some(:whole(number)) and number < high)
+}
+
+pub proof fn text_builders_match_as_described(name: Text, given: Text, record: Record) {
+  spec found = record.get(name)
+
+  claim field(name).starts_with(given).matches(record)
+    == (found is some(:text(text)) and text.starts_with(given))
+  claim field(name).ends_with(given).matches(record)
+    == (found is some(:text(text)) and text.ends_with(given))
+  claim field(name).contains(given).matches(record)
+    == (found is some(:text(text)) and text.contains(given))
+  claim field(name).sorts_from(given).matches(record)
+    == (found is some(:text(text)) and text >= given)
+  claim field(name).sorts_before(given).matches(record)
+    == (found is some(:text(text)) and text < given)
 }
