@@ -8,7 +8,7 @@ import ./src/mapping as mappings
 import ./src/plan
 import ./src/scale
 import ./src/simplify as simplifier
-import ./src/source
+import ./src/source { is_convertible, value_of }
 import ./src/value
 
 pub type Value = value.Value
@@ -43,7 +43,13 @@ pub fn rewrite(wanted: Condition, mapping: Mapping, max_splits: Size = 256) -> P
 }
 
 // The start of a source: the old record's field of this name.
-pub fn stored(take name: Text) -> Source { :stored(name) }
+pub fn stored(take name: Text) -> Source {
+  claim every record: Record {
+    is_convertible(result, record) and value_of(result, record) == record.get(old name)
+  }
+
+  :stored(name)
+}
 
 // Joins texts. A missing part is left out along with its separator, but an empty one isn't. If all
 // the parts are missing, so is the result.

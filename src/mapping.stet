@@ -22,12 +22,28 @@ pub ConversionError is Shown {
 }
 
 // Adds a field to today's shape, or replaces its source if it's already there.
-pub fn Mapping.define(edit self, name: Str, take source: Source) { @fields[name] = source }
+pub fn Mapping.define(edit self, name: Str, take source: Source) {
+  claim @fields.get(name) is some(defined) and identical(defined, old source)
+  claim every other: Text { other == name or is_unchanged(other, old self, self) }
 
-pub fn Mapping.rename(edit self, old_name: Str, to: Str) { @define(to, :stored(old_name)) }
+  @fields[name] = source
+}
+
+pub fn Mapping.rename(edit self, old_name: Str, to: Str) {
+  claim @fields.get(to) is some(:stored(read_from)) and read_from == old_name
+  claim every other: Text { other == to or is_unchanged(other, old self, self) }
+
+  @define(to, :stored(old_name))
+}
 
 // Carries fields over unchanged.
 pub fn Mapping.keep(edit self, names: [Str]) {
+  claim every name in names {
+    @fields.get(name) is some(:stored(read_from)) and read_from == name
+  }
+
+  claim every other: Text { names.has(other) or is_unchanged(other, old self, self) }
+
   for name in names { @rename(name, to: name) }
 }
 
@@ -44,6 +60,10 @@ pub fn Mapping.convert(self, record: Record) -> Record fails ConversionError {
   }
 
   converted
+}
+
+pub spec fn is_unchanged(name: Str, before: Mapping, after: Mapping) -> Bool {
+  identical(after.fields.get(name), before.fields.get(name))
 }
 
 pub spec fn can_convert(mapping: Mapping, record: Record) -> Bool {

@@ -98,7 +98,7 @@ pub spec fn scaled(scale: Scale, number: Int) -> Int {
   rounded(number * scale.multiplier, scale.divisor, scale.rounding)
 }
 
-spec fn rounded(dividend: Int, divisor: Divisor, rounding: Round) -> Int {
+pub spec fn rounded(dividend: Int, divisor: Divisor, rounding: Round) -> Int {
   below = dividend.floor_div(divisor)
   excess = dividend - below * divisor
   if excess == 0 { return below }

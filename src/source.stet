@@ -1,6 +1,6 @@
 // A source says how one of today's fields is made from an old record.
 
-import ./scale { Divisor, Multiplier, Scale, fits, scaled }
+import ./scale { Divisor, Multiplier, Scale, fits, rounded, scaled }
 import ./value { Record, Value }
 
 pub type Source =
@@ -14,7 +14,14 @@ pub type Source =
 pub type Problem = not_a_number | not_text | overflow
 
 // Supplies a value where there's none.
-pub fn Source.or_default(take self, take fallback: Value) -> Source { :defaulted(self, fallback) }
+pub fn Source.or_default(take self, take fallback: Value) -> Source {
+  claim every record: Record {
+    is_convertible(result, record) == is_convertible(old self, record)
+      and value_of(result, record) == (value_of(old self, record) else old fallback)
+  }
+
+  :defaulted(self, fallback)
+}
 
 // Multiplies a whole number by a fraction, and rounds once. A missing number stays missing.
 pub fn Source.scale(
@@ -23,15 +30,49 @@ pub fn Source.scale(
   divisor: Divisor,
   rounding: Round,
 ) -> Source {
+  claim every record: Record {
+    is_convertible(result, record)
+      == (is_convertible(old self, record) and match value_of(old self, record) {
+        none => true
+        some(:whole(number)) => fits(rounded(number * multiplier, divisor, rounding))
+        some(:text(_) | :flag(_)) => false
+      })
+  }
+
+  claim every record: Record {
+    if is_convertible(result, record) {
+      if value_of(old self, record) is some(:whole(number)) {
+        value_of(result, record) is some(:whole(answer))
+          and answer == rounded(number * multiplier, divisor, rounding)
+      } else {
+        value_of(result, record) is none
+      }
+    }
+  }
+
   :scaled(self, Scale { multiplier, divisor, rounding })
 }
 
 // Replaces each value that's a key of `codes`, and keeps any other.
-pub fn Source.recode(take self, take codes: Map<Value, Value>) -> Source { :recoded(self, codes) }
+pub fn Source.recode(take self, take codes: Map<Value, Value>) -> Source {
+  claim every record: Record {
+    is_convertible(result, record) == is_convertible(old self, record)
+      and value_of(result, record) == recoded_value(old codes, value_of(old self, record))
+  }
+
+  :recoded(self, codes)
+}
 
 // Replaces several categories with one. A later merge sees this one's result, so use `recode` to
 // swap or renumber categories.
 pub fn Source.merge(take self, categories: [Value], into: Value) -> Source {
+  claim every record: Record {
+    before = value_of(old self, record)
+    is_listed = before is some(value) and categories.has(value)
+    is_convertible(result, record) == is_convertible(old self, record)
+      and value_of(result, record) == if is_listed { some(into) } else { before }
+  }
+
   @recode(Map.of(categories, category => (category, into)))
 }
 

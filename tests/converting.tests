@@ -17,6 +17,15 @@ test "fields can trade names, and those that aren't mapped are dropped" {
     == Map.of_pairs([("a", :whole(2)), ("b", :whole(1)), ("c", :whole(3))])
 }
 
+test "defining a field again replaces its source, which never reads another new field" {
+  var mapping = Mapping {}
+  mapping.keep(["a", "b"])
+  mapping.define("a", :constant(:whole(9)))
+  mapping.rename("a", to: "b")
+  expect mapping.convert(Map.of_pairs([("a", :whole(1)), ("b", :whole(2))]))
+    == Map.of_pairs([("a", :whole(9)), ("b", :whole(1))])
+}
+
 test "a default only fills a gap, and a constant ignores the record" {
   source = stored("a").or_default(:flag(true))
   expect made(source, []) == :flag(true)
