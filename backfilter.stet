@@ -4,6 +4,9 @@
 pub module
 
 import ./src/condition { mentions }
+import ./src/joining {
+  can_join_all, halves_join_alike, is_text_or_missing, joined_text, splits_alike, text_of,
+}
 import ./src/mapping as mappings
 import ./src/plan
 import ./src/scale
@@ -55,11 +58,25 @@ pub fn stored(take name: Text) -> Source {
 // the parts are missing, so is the result.
 pub fn join(parts: [Source], separator: Str) -> Source {
   require not parts.is_empty()
+  claim if parts is [only] { identical(result, only) } else { result is :joined(_, _, _) }
+  claim every record: Record {
+    is_text_or_missing(result, record) == can_join_all(parts, separator, record)
+  }
+
+  claim every record: Record {
+    if can_join_all(parts, separator, record) {
+      text_of(result, record) == joined_text(parts, separator, record)
+    }
+  }
 
   if parts is [only] { return only }
 
   // Halving keeps the tree shallow, and the screen's size multiplies at each level.
   middle = parts.size / 2
+  prove every record: Record { splits_alike(parts, middle, separator, record) } by {
+    halves_join_alike(parts, middle, separator, record)
+  }
+
   :joined(join(parts[..middle], separator), separator, join(parts[middle..], separator))
 }
 

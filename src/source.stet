@@ -164,7 +164,7 @@ pub spec fn recoded_value(codes: Map<Value, Value>, found: Value?) -> Value? {
 }
 
 // The language's own limit.
-const longest_text = 1 << 48
+pub const longest_text = 1 << 48
 
 pub spec fn can_join(left: Value?, separator: Str, right: Value?) -> Bool {
   if left is some(:text(head)) and right is some(:text(tail)) {
