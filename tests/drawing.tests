@@ -1,0 +1,95 @@
+// Draws shapes and records for the model. Most values suit their field, so that most records
+// convert, but a value of any kind can turn up anywhere.
+
+import backfilter { Divisor, Multiplier, Record, Value }
+import random
+import ./model { Recipe, Shape }
+
+const pieces: List<Text> = ["a", "b", "é", " "]
+const separators: List<Text> = ["", " ", "a ", "éé"]
+
+const multipliers: List<Multiplier> = [
+  1,
+  1,
+  1,
+  -1,
+  2,
+  -3,
+  100,
+  1 << 32,
+  Int.min_value(),
+  Int.max_value(),
+]
+
+const divisors: List<Divisor> = [1, 2, 3, 4, 1000, 1 << 32, 1 << 62, Int.max_value()]
+
+pub type Drawer { rng: random.Rng }
+type Kind = number | text | flag
+
+pub fn Drawer.new(seed: u32) -> Drawer { Drawer { rng: random.new(seed) } }
+
+fn Drawer.pick<T: Copy>(edit self, choices: [T]) -> T { choices[@rng.below(choices.size)] }
+fn Drawer.one_in(edit self, count: Int) -> Bool { @rng.below(count) == 0 }
+
+// Returns the number or a neighbor, since that's where bounds and roundings go wrong.
+fn Drawer.near(edit self, number: Int) -> Int { number.checked_add(@rng.below(3) - 1) else number }
+
+fn Drawer.number(edit self) -> Int {
+  small = @rng.below(9) - 4
+  @near(match @rng.below(8) {
+    0 => @pick([Int.min_value(), Int.max_value()])
+    1 => @pick([-1, 1]) * (1 << @pick([31, 32, 61, 62]))
+    2..=3 => small * 500
+    else => small
+  })
+}
+
+fn Drawer.text(edit self) -> Text {
+  var text = ""
+  for _ in 0..@rng.below(3) { text += @pick(pieces) }
+  text
+}
+
+fn Drawer.value(edit self, usual: Kind) -> Value {
+  match if @one_in(20) { @pick(Kind.all) } else { usual } {
+    :number => :whole(@number())
+    :text => :text(@text())
+    :flag => :flag(@one_in(2))
+  }
+}
+
+fn Drawer.values(edit self, kind: Kind) -> List<Value> {
+  List.filled_by(@rng.below(5), _ => @value(kind))
+}
+
+pub fn Drawer.record(edit self) -> Record {
+  var record = Record()
+  for kind in Kind.all {
+    for at in 0..3 {
+      if not @one_in(4) { record["{kind.name}{at}"] = @value(kind) }
+    }
+  }
+
+  record
+}
+
+// Today's fields have the same names as some old ones, but needn't come from those.
+pub fn Drawer.shape(edit self) -> Shape {
+  Shape { recipes: Map.of(Kind.all, kind => ("{kind.name}0", @recipe(kind, 3))) }
+}
+
+fn Drawer.recipe(edit self, kind: Kind, depth: Int) -> Recipe {
+  if depth <= 0 or @one_in(8) { return :stored("{kind.name}{@rng.below(3)}") }
+
+  match @rng.below(14) {
+    0 => :constant(@value(kind))
+    1..=2 => :or_default(@recipe(kind, depth - 1), @value(kind))
+    3..=4 => :merge(@recipe(kind, depth - 1), @values(kind), @value(kind))
+    5..=6 => :recode(@recipe(kind, depth - 1), Map.of(@values(kind), code => (code, @value(kind))))
+    _ if kind is :number =>
+      :scale(@recipe(kind, depth - 1), @pick(multipliers), @pick(divisors), @pick(Round.all))
+    _ if kind is :text =>
+      :join(List.filled_by(1 + @rng.below(5), _ => @recipe(kind, depth - 2)), @pick(separators))
+    else => :join([@recipe(kind, depth - 1)], @pick(separators))
+  }
+}
