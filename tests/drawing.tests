@@ -1,9 +1,9 @@
-// Draws shapes and records for the model. Most values suit their field, so that most records
-// convert, but a value of any kind can turn up anywhere.
+// Draws shapes, records and queries for the model. Most values suit their field, so that most
+// records convert, but a value of any kind can turn up anywhere.
 
 import backfilter { Divisor, Multiplier, Record, Value }
 import random
-import ./model { Recipe, Shape }
+import ./model { Query, Question, Recipe, Shape }
 
 const pieces: List<Text> = ["a", "b", "é", " "]
 const separators: List<Text> = ["", " ", "a ", "éé"]
@@ -91,5 +91,53 @@ fn Drawer.recipe(edit self, kind: Kind, depth: Int) -> Recipe {
     _ if kind is :text =>
       :join(List.filled_by(1 + @rng.below(5), _ => @recipe(kind, depth - 2)), @pick(separators))
     else => :join([@recipe(kind, depth - 1)], @pick(separators))
+  }
+}
+
+// The query's values are taken from `samples`, which are in today's shape. Otherwise a bound would
+// seldom fall beside a large number, and joined text would seldom match.
+pub fn Drawer.query(edit self, samples: [Record], depth: Int = 3) -> Query {
+  if depth <= 0 or @one_in(4) {
+    kind = @pick(Kind.all)
+    name = "{kind.name}0"
+    seen = samples.filter_map(sample => sample.get(name)) + [@value(kind)]
+    return :ask(name, @question(seen))
+  }
+
+  if @one_in(3) { return :negated(@query(samples, depth - 1)) }
+  parts = List.filled_by(@pick([0, 1, 2, 2, 2, 3, 3, 4]), _ => @query(samples, depth - 1))
+  if @one_in(2) { :all_of(parts) } else { :any_of(parts) }
+}
+
+fn Drawer.question(edit self, seen: [Value]) -> Question {
+  value = if @one_in(10) { @value(@pick(Kind.all)) } else { @pick(seen) }
+  match (@rng.below(10), value) {
+    (0, _) => @pick([Question.is_present, :is_missing])
+    (1..=2, _) => :one_of(List.filled_by(@rng.below(4), _ => @pick(seen)))
+    (3, _) | (_, :flag(_)) => :equals(value)
+    (_, :whole(number)) => {
+      bound = @near(number)
+      other = if @pick(seen) is :whole(another) { @near(another) } else { @number() }
+      @pick([
+        Question.between(bound, other),
+        :at_least(bound),
+        :at_most(bound),
+        :above(bound),
+        :below(bound),
+      ])
+    }
+    (_, :text(text)) => {
+      head = text.first_bytes(@rng.below(text.size + 1))
+      tail = text.last_bytes(@rng.below(text.size + 1))
+      middle = head.last_bytes(@rng.below(head.size + 1))
+      bound = head + @text()
+      @pick([
+        Question.starts_with(head),
+        :ends_with(tail),
+        :contains(middle),
+        :sorts_from(bound),
+        :sorts_before(bound),
+      ])
+    }
   }
 }

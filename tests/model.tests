@@ -2,7 +2,8 @@
 // out their answers without the package. Only the `build` methods call it, as a user would.
 
 import backfilter {
-  ConversionError, Divisor, Mapping, Multiplier, Problem, Record, Source, Value, join, stored,
+  Condition, ConversionError, Divisor, Mapping, Multiplier, Problem, Record, Source, Value, field,
+  join, stored,
 }
 
 pub type Recipe =
@@ -47,12 +48,12 @@ pub type Conversion = converted(Record) | failed(List<ConversionError>)
 
 pub fn Shape.convert(self, record: Record) -> Conversion {
   var converted = Record(), errors = List<ConversionError>()
-  for field, recipe in @recipes {
+  for name, recipe in @recipes {
     match recipe.make(record) {
       :missing => {}
-      :value(value) => converted[field] = value
+      :value(value) => converted[name] = value
       :problems(problems) =>
-        errors.append(problems.map(problem => ConversionError { field, problem }))
+        errors.append(problems.map(problem => ConversionError { field: name, problem }))
     }
   }
 
@@ -122,4 +123,97 @@ fn joined(parts: [Made], separator: Str) -> Made {
 
   if not problems.is_empty() { return :problems(problems) }
   if texts.is_empty() { :missing } else { :value(:text(texts.join(separator))) }
+}
+
+pub type Query = ask(Text, Question) | negated(Query) | all_of(List<Query>) | any_of(List<Query>)
+
+pub type Question =
+  | is_present
+  | is_missing
+  | equals(Value)
+  | one_of(List<Value>)
+  | between(Int, Int)
+  | at_least(Int)
+  | at_most(Int)
+  | above(Int)
+  | below(Int)
+  | starts_with(Text)
+  | ends_with(Text)
+  | contains(Text)
+  | sorts_from(Text)
+  | sorts_before(Text)
+
+pub fn Query.build(self) -> Condition {
+  match self {
+    :ask(name, question) => question.build(name)
+    :negated(inner) => Condition.negated(inner.build())
+    :all_of(parts) => Condition.all_of(parts.map(part => part.build()))
+    :any_of(parts) => Condition.any_of(parts.map(part => part.build()))
+  }
+}
+
+fn Question.build(self, name: Str) -> Condition {
+  match self {
+    :is_present => field(name).is_present()
+    :is_missing => field(name).is_missing()
+    :equals(value) => field(name).equals(value)
+    :one_of(values) => field(name).one_of(values)
+    :between(low, high) => field(name).between(low, high)
+    :at_least(bound) => field(name).at_least(bound)
+    :at_most(bound) => field(name).at_most(bound)
+    :above(bound) => field(name).above(bound)
+    :below(bound) => field(name).below(bound)
+    :starts_with(text) => field(name).starts_with(text)
+    :ends_with(text) => field(name).ends_with(text)
+    :contains(text) => field(name).contains(text)
+    :sorts_from(text) => field(name).sorts_from(text)
+    :sorts_before(text) => field(name).sorts_before(text)
+  }
+}
+
+pub fn Query.is_true_of(self, record: Record) -> Bool {
+  match self {
+    :ask(name, question) => question.is_true_of(record.get(name))
+    :negated(inner) => not inner.is_true_of(record)
+    :all_of(parts) => parts.all(part => part.is_true_of(record))
+    :any_of(parts) => parts.any(part => part.is_true_of(record))
+  }
+}
+
+fn Question.is_true_of(self, found: Value?) -> Bool {
+  value = found else return self is :is_missing
+  match (self, value) {
+    (:is_present, _) => true
+    (:equals(wanted), _) => value == wanted
+    (:one_of(wanted), _) => wanted.has(value)
+    (:between(low, high), :whole(number)) => low <= number <= high
+    (:at_least(bound), :whole(number)) => number >= bound
+    (:at_most(bound), :whole(number)) => number <= bound
+    (:above(bound), :whole(number)) => number > bound
+    (:below(bound), :whole(number)) => number < bound
+    (:starts_with(prefix), :text(text)) => text.starts_with(prefix)
+    (:ends_with(suffix), :text(text)) => text.ends_with(suffix)
+    (:contains(part), :text(text)) => text.contains(part)
+    (:sorts_from(bound), :text(text)) => text >= bound
+    (:sorts_before(bound), :text(text)) => text < bound
+    else => false
+  }
+}
+
+// Returns true if the query names a field that's made by joining two or more parts.
+pub fn Query.needs_join(self, shape: Shape) -> Bool {
+  match self {
+    :ask(name, _) => shape.recipes[name].has_join()
+    :negated(inner) => inner.needs_join(shape)
+    :all_of(parts) | :any_of(parts) => parts.any(part => part.needs_join(shape))
+  }
+}
+
+fn Recipe.has_join(self) -> Bool {
+  match self {
+    :stored(_) | :constant(_) => false
+    :or_default(inner, _) | :scale(inner, _, _, _) | :merge(inner, _, _) | :recode(inner, _) =>
+      inner.has_join()
+    :join(parts, _) => parts.size > 1 or parts[0].has_join()
+  }
 }
