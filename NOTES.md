@@ -14,6 +14,6 @@
 
 ## Other rules
 - Simplifying reorders a group: tests of one field come first, sorted by name, and then nested groups.
-- An open bound stays open on the old field. So a number that overflows on that side passes the screen, and its conversion reports it.
+- An open bound stays open on the old field. So a number that overflows on that side passes the screen, and its conversion reports it. After several steps it may be screened out instead, as when a second scaling leaves no number that could match.
 - A join keeps an empty part and its separator. If every part is missing, so is the joined field. A join of one source is just that source, whatever its kind.
 - Defining a field again replaces its source. A source always reads the old record, and never another new field.

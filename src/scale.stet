@@ -34,6 +34,14 @@ pub fn preimage(scale: Scale, low: Int, high: Int) -> Test {
     }
   }
 
+  claim every number: Int {
+    answer = scaled(scale, number)
+    if not fits(answer) {
+      passes(result, Value.whole(number))
+        == if answer > 0 { high == Int.max_value() } else { low == Int.min_value() }
+    }
+  }
+
   first = if low == Int.min_value() {
     -largest_product
   } else {

@@ -65,3 +65,16 @@ test "a record that can't be converted is reported if it passes the screen" {
 
   expect rewrite(field("cents").at_most(1), parcels()).select(huge) is none
 }
+
+test "an overflow is screened out if a later scaling leaves no number that could match" {
+  var mapping = Mapping {}
+  mapping.define("n", stored("n").scale(100, 1, :floor).scale(1, 1000, :floor))
+  huge: Record = Map.of_pairs([("n", :whole(Int.max_value()))])
+  most = Int.max_value() / 1000
+  expect rewrite(field("n").at_least(most), mapping).select(huge) fails ConversionError {
+    problem: :overflow,
+    ..,
+  }
+
+  expect rewrite(field("n").above(most), mapping).select(huge) is none
+}
