@@ -32,6 +32,14 @@ test "an undecided alternative keeps the others in the remainder, unless they're
   expect rewrite(:negated(either), parcels()).remainder == :negated(is_late_name)
 }
 
+test "a bound is screened exactly, even in a group that's left to the remainder" {
+  wanted = Condition.any_of([:all_of([is_heavy, is_late_name]), field("city").is_present()])
+  plan = rewrite(wanted, parcels())
+  expect not plan.is_exact()
+  expect plan.screen.matches(Map.of_pairs([("grams", :whole(2500)), ("first", :text("Mo"))]))
+  expect not plan.screen.matches(Map.of_pairs([("grams", :whole(2499)), ("first", :text("Mo"))]))
+}
+
 test "an old name is refused, even where it couldn't change the answer" {
   wanted = Condition.any_of([Condition.constant(true), field("town").is_missing()])
   expect rewrite(wanted, parcels()) fails UnknownField { name: "town" }
