@@ -46,8 +46,6 @@ pub fn conjoin(atoms: [Atom]) -> List<Atom> {
       all_can_hold(kept, partial) == all_can_hold(sorted[..at], partial)
     }
 
-    invariant every each in kept { any_is_about(atoms, each.field) }
-
     add(edit kept, atom)
   }
 
@@ -88,13 +86,7 @@ fn add(edit kept: List<Atom>, atom: Atom) {
         == (all_hold(old kept, record) and atom_holds(atom, record))
     }
 
-    invariant every partial: PartialRecord {
-      (all_can_hold(kept, partial) and atom_can_give(newest, true, partial))
-        == (all_can_hold(old kept, partial) and atom_can_give(atom, true, partial))
-    }
-
     invariant newest.field == atom.field
-    invariant every each in kept { any_is_about(old kept, each.field) }
 
     var last = popped
     if last.field != newest.field or not last.absorb(newest) {
