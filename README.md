@@ -59,10 +59,23 @@ Only joined text leaves a remainder: when its order is tested, or when the wante
 These hold for every condition and mapping, and every record that `mapping.convert` can convert (proved.stet):
 - The screen never excludes a record that would match after conversion.
 - The screen and the remainder together give exactly the condition's matches, and so does `select`.
-- If the mapping has no join, or `plan.is_exact()`, the screen alone gives them. So a bound on a rounded number includes every old value that rounds into range, and no other.
+- A condition that names no joined field leaves no remainder, whatever else the mapping holds. Wherever there's no remainder, the screen alone gives the matches. So a bound on a rounded number includes every old value that rounds into range, and no other.
+- A condition that does name a joined field is still screened by its other tests: a record is excluded if it couldn't match however the tests of joined fields came out. So in the example above, no record passes unless its grams round to 3, 4 or 5 kilos.
 
-It's also proved that `simplify` never changes the matches, and that `convert` gives each field its source's value, and only fails for the three reasons above. A record that can't be converted may or may not pass the screen.
+So do these:
+- **Rewriting.** `rewrite` succeeds exactly when the condition names only today's fields. `UnknownField` names a field that's in the condition and not in the mapping. `rewrite` always ends, and only panics if it runs out of stack.
+- **Converting.** `convert` gives each field its source's value, and fails exactly when some field can't be made. `ConversionError` names such a field, and a problem that it really has.
+- **A record that can't be converted** is never a match. `select` fails with such an error if the record passes the screen, and otherwise returns none.
+- **Simplifying** never changes the matches.
+- **Builders.** Each test in the table of conditions matches just the values that its name says, up to the ends of Int. Each source in the table of mappings has the value given there, and `join` does for any number of parts. `define`, `rename` and `keep` set the fields that they name, and no other.
 
-The proofs cover calls that return. Nesting that's deep enough to exhaust the stack panics.
+The proofs stop here:
+- They cover calls that return or fail. Nesting that's deep enough to exhaust the stack panics, and so does a `join` of no parts. Only `rewrite` is proved to have no other panic. Nothing is proved about time or memory.
+- They don't say whether a record that can't be converted passes the screen, or which error is reported if it has several.
+- They judge a screen by `matches`. If you translate it for your own store, that translation isn't covered.
 
-These are only tested: that builders such as `above`, `merge` and `join` make the condition or source that they describe, how short the screen is, how tight it is on joined text, when the remainder is empty, printing, and speed. test/large.stet rewrites conditions of 100,000 values, each in under a second.
+These are only tested: how short the screen and the remainder are, how tight the screen is on joined text, when a condition on joined text leaves no remainder, the limit that `max_splits` sets, and printing.
+
+The proofs go by the package's own definitions of matching and converting. To check those, tests/modeled.tests compares the package with a plain model that shares none of its logic. It draws every builder, every kind of value, numbers up to the ends of Int, and records that can't be converted.
+
+test/large.stet runs conditions of 100,000 values and prints their times, each under a second when last measured. It doesn't fail if they grow.
