@@ -45,6 +45,11 @@ test "an old name is refused, even where it couldn't change the answer" {
   expect rewrite(wanted, parcels()) fails UnknownField { name: "town" }
 }
 
+test "a misspelled name is refused, even with a bound that no number is beyond" {
+  wanted = each(field("kilo").above(Int.max_value()), field("kilo").below(Int.min_value()))
+  expect rewrite(wanted, parcels()) fails UnknownField { name: "kilo" }
+}
+
 test "the name that's reported is the unknown one, however deep it lies" {
   typo = Condition.negated(:any_of([is_late_name, field("kilo").at_least(3)]))
   expect rewrite(:all_of([is_heavy, typo]), parcels()) fails UnknownField { name: "kilo" }
