@@ -1,7 +1,7 @@
 // The package's promises, stated with the calls that its users make.
 
 import ./backfilter { Condition, Mapping, Record, Value, field, rewrite }
-import ./src/condition { can_give, hiding_other_fields_changes_nothing }
+import ./src/condition { can_give, hiding_other_fields_changes_nothing, mentions }
 import ./src/mapping { can_convert, is_real }
 import ./src/plan { names_no_join, with_joins_hidden }
 import ./src/scale { scaled }
@@ -170,4 +170,34 @@ pub proof fn text_builders_match_as_described(name: Text, given: Text, record: R
     == (found is some(:text(text)) and text >= given)
   claim field(name).sorts_before(given).matches(record)
     == (found is some(:text(text)) and text < given)
+}
+
+spec fn names_just(condition: Condition, name: Str) -> Bool {
+  mentions(condition, name)
+    and every other: Text { other == name or not mentions(condition, other) }
+}
+
+// `rewrite` can only refuse a misspelled name that's still in the condition.
+pub proof fn builders_name_just_their_field(
+  name: Text,
+  value: Value,
+  values: [Value],
+  low: Int,
+  high: Int,
+  given: Text,
+) {
+  claim names_just(field(name).is_present(), name)
+  claim names_just(field(name).is_missing(), name)
+  claim names_just(field(name).equals(value), name)
+  claim names_just(field(name).one_of(values), name)
+  claim names_just(field(name).between(low, high), name)
+  claim names_just(field(name).at_least(low), name)
+  claim names_just(field(name).at_most(high), name)
+  claim names_just(field(name).above(low), name)
+  claim names_just(field(name).below(high), name)
+  claim names_just(field(name).starts_with(given), name)
+  claim names_just(field(name).ends_with(given), name)
+  claim names_just(field(name).contains(given), name)
+  claim names_just(field(name).sorts_from(given), name)
+  claim names_just(field(name).sorts_before(given), name)
 }
