@@ -104,11 +104,11 @@ pub fn Field.at_least(self, low: Int) -> Condition { @between(low, Int.max_value
 pub fn Field.at_most(self, high: Int) -> Condition { @between(Int.min_value(), high) }
 
 pub fn Field.above(self, bound: Int) -> Condition {
-  if bound == Int.max_value() { Condition.constant(false) } else { @at_least(bound + 1) }
+  if bound == Int.max_value() { @one_of([]) } else { @at_least(bound + 1) }
 }
 
 pub fn Field.below(self, bound: Int) -> Condition {
-  if bound == Int.min_value() { Condition.constant(false) } else { @at_most(bound - 1) }
+  if bound == Int.min_value() { @one_of([]) } else { @at_most(bound - 1) }
 }
 
 pub fn Field.starts_with(self, prefix: Str) -> Condition { :field(@name, :starts_with(prefix)) }
