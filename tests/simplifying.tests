@@ -1,4 +1,5 @@
 import backfilter { Condition, field, simplify }
+import tasks
 
 const x = field("x")
 const y = field("y")
@@ -47,4 +48,13 @@ test "different groups that print alike are both kept" {
   negated = Condition.any_of([:negated(x.at_least(1)), y.at_least(1)])
   expect plain.text() == negated.text()
   expect simplify(:all_of([plain, negated])) == :all_of([plain, negated])
+}
+
+test "a long chain of if and else is simplified quickly" {
+  var rules = y.is_missing()
+  for at in 0..2000 {
+    rules = :any_of([:all_of([x.at_least(at), y.at_least(at)]), :all_of([x.below(at), rules])])
+  }
+
+  expect tasks.isolated(limits: tasks.Limits { cpu: :total(5s) }, () => simplify(rules) == rules)
 }
