@@ -4,6 +4,9 @@ import backfilter { Condition, Mapping, Record, Value, field, join, rewrite, sto
 
 const many = 100_000
 
+// The slowest case takes about a second, so this leaves room for a slow machine.
+const time_limit = 30s
+
 fn main() {
   numbers = List.filled_by(many, at => Value.whole(2 * at))
   names = List.filled_by(many, at => Value.text("Ada L{at}"))
@@ -67,7 +70,7 @@ fn search(title: Str, wanted: Condition) {
   mapping = parcels()
   started = Clock.monotonic()
   if rewrite(wanted, mapping).select(parcel(2000)) is none { panic("the match was lost") }
-  Console.print("{title}: {Clock.monotonic() - started}")
+  report(title, started)
 }
 
 fn scan(count: Size) {
@@ -79,5 +82,11 @@ fn scan(count: Size) {
   }
 
   if found != 3000 { panic("the matches should be 2,500 to 5,499 grams") }
-  Console.print("making and searching {count.with_commas()} records: {Clock.monotonic() - started}")
+  report("making and searching {count.with_commas()} records", started)
+}
+
+fn report(title: Str, started: MonotonicTime) {
+  elapsed = Clock.monotonic() - started
+  Console.print("{title}: {elapsed}")
+  if elapsed > time_limit { panic("that case took too long") }
 }
