@@ -2,6 +2,7 @@
 // must all hold, by combining those that are about the same field.
 
 import ./algebra
+import ./order { sort_key }
 import ./value { PartialRecord, Record, Test, Value, passes }
 
 pub data Atom { field: Text, test: Test, is_negated: Bool }
@@ -50,19 +51,6 @@ pub fn conjoin(atoms: [Atom]) -> List<Atom> {
   }
 
   kept
-}
-
-fn sort_key(test: Test) -> (Int, Int, Str) {
-  match test {
-    :present => (0, 0, "")
-    :one_of(_) => (1, 0, "")
-    :between(low, _) => (2, low, "")
-    :starts_with(text) => (3, 0, text)
-    :ends_with(text) => (4, 0, text)
-    :contains(text) => (5, 0, text)
-    :sorts_from(text) => (6, 0, text)
-    :sorts_before(text) => (7, 0, text)
-  }
 }
 
 fn add(edit kept: List<Atom>, atom: Atom) {

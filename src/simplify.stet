@@ -5,6 +5,7 @@ import ./condition {
   Condition, any_mentions, can_give, equal_conditions_agree, equal_conditions_give_alike, holds,
   mentions, parts_can_give,
 }
+import ./order { ranks_of }
 import ./value { PartialRecord, Record, Test }
 
 // In the result, only a test of one field is ever negated. No group has just one part, or a part
@@ -212,29 +213,33 @@ fn Group.add_all(edit self, take parts: List<Condition>) {
   for part in take parts { @add(part) }
 }
 
-fn Group.finish(self) -> Condition {
-  claim every record: Record { (holds(result, record) != @is_any) == @is_undecided(record) }
+fn Group.finish(take self) -> Condition {
+  claim every record: Record {
+    (holds(result, record) != old @is_any) == (old self).is_undecided(record)
+  }
 
   claim every name: Text {
-    if mentions(result, name) { @is_about(name) }
+    if mentions(result, name) { (old self).is_about(name) }
   }
 
   claim every partial: PartialRecord {
-    if can_give(result, true, partial) { @can_match(partial) }
+    if can_give(result, true, partial) { (old self).can_match(partial) }
   }
 
-  subgroups = distinct(@subgroups)
+  Group { is_any, atoms, subgroups: nested } = take self
+  spec given = nested
+  subgroups = distinct(nested)
   prove every record: Record {
-    all_differ(subgroups, @is_any, record) == all_differ(@subgroups, @is_any, record)
+    all_differ(subgroups, is_any, record) == all_differ(given, is_any, record)
   } by {
     // Each list is a subset of the other.
-    subset_differs(@subgroups, subgroups, @is_any, record)
-    subset_differs(subgroups, @subgroups, @is_any, record)
+    subset_differs(given, subgroups, is_any, record)
+    subset_differs(subgroups, given, is_any, record)
   }
 
   prove every partial: PartialRecord {
     every a in subgroups {
-      every b in @subgroups {
+      every b in given {
         if a == b { can_give(a, true, partial) == can_give(b, true, partial) }
       }
     }
@@ -242,7 +247,7 @@ fn Group.finish(self) -> Condition {
     equal_conditions_give_alike(a, b, true, partial)
   }
 
-  from_parts(@is_any, from_atoms(conjoin(@atoms), @is_any) + subgroups)
+  from_parts(is_any, from_atoms(conjoin(atoms), is_any) + subgroups)
 }
 
 fn from_atoms(atoms: [Atom], is_negated: Bool) -> List<Condition> {
@@ -281,23 +286,25 @@ fn from_parts(is_any: Bool, take parts: List<Condition>) -> Condition {
   }
 
   if parts.any(part => part.is_constant(is_any)) { return Condition.constant(is_any) }
-  if parts is [only] { return only }
+  if parts.size == 1 { return parts.remove(0) }
   if is_any { :any_of(parts) } else { :all_of(parts) }
 }
 
-fn distinct(parts: [Condition]) -> List<Condition> {
+// This runs at every level of nesting, so it mustn't copy or print a whole part.
+fn distinct(take parts: List<Condition>) -> List<Condition> {
   claim every part in result {
-    any given in parts { identical(part, given) }
+    any given in old parts { identical(part, given) }
   }
 
-  claim every part in parts { result.has(part) }
+  claim every part in old parts { result.has(part) }
 
   if parts.size <= 1 { return parts }
 
-  // A condition can't be a key, so its text finds the one that it may repeat.
-  var position_of = Map<Text, Int>(), kept = List<Condition>()
-  for part in parts {
-    position = position_of.get_or_insert(part.text(), kept.size)
+  // A part's rank finds the one that it may repeat.
+  ranks = ranks_of(parts)
+  var position_of = Map<Int, Int>(), kept = List<Condition>()
+  for at, part in take parts {
+    position = position_of.get_or_insert(ranks[at], kept.size)
     if kept.get(position) != part { kept.push(part) }
   }
 
