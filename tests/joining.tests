@@ -65,3 +65,21 @@ test "max_splits bounds the screen for text that could be divided in billions of
   expect count_text_tests(plan.screen) <= 256 * parts.size
   expect plan.select(Map.of(parts, part => (part, Value.text("x y")))) is not none
 }
+
+test "max_splits bounds the screen when joined text is merged and joined again" {
+  categories = List.filled_by(10, at => Value.text("x y{at}"))
+  parts = List.filled_by(4, at => "part{at}")
+  var source = stored("a"), mapping = Mapping {}
+  for part in parts {
+    source = join([source, stored(part)], " ").merge(categories, into: :text("x"))
+  }
+
+  mapping.define("name", source)
+
+  plan = rewrite(name.equals(:text("x")), mapping)
+  expect count_text_tests(plan.screen) <= 256 * categories.size * parts.size
+
+  var record = Map.of(parts, part => (part, Value.text("y7")))
+  record["a"] = :text("x")
+  expect plan.select(record) is not none
+}
