@@ -1,4 +1,5 @@
 import backfilter { Condition, Mapping, Record, Value, field, join, rewrite, stored }
+import random
 
 const name = field("name")
 
@@ -82,4 +83,29 @@ test "max_splits bounds the screen when joined text is merged and joined again" 
   var record = Map.of(parts, part => (part, Value.text("y7")))
   record["a"] = :text("x")
   expect plan.select(record) is not none
+}
+
+test "the screen only grows in proportion to max_splits, the categories and the parts" (seed: u32) {
+  var rng = random.new(seed), source = stored("a"), part_count = 1, text_count = 1
+  for layer in 0..rng.below(9) {
+    var parts = List.filled_by(1 + rng.below(2), at => stored("part{layer}_{at}"))
+    parts.insert(rng.below(parts.size + 1), source)
+    categories = List.filled_by(rng.below(20), at => Value.text("x {layer}_{at} x"))
+    source = join(parts, " ").merge(categories, into: :text("x"))
+    if rng.below(3) == 0 { source = source.or_default(:text("y")) }
+    part_count += parts.size - 1
+    text_count += categories.size
+  }
+
+  var mapping = Mapping {}
+  mapping.define("name", source)
+  searches = [
+    name.equals(:text("x")),
+    name.starts_with("x y"),
+    name.ends_with("y x"),
+    name.sorts_before("x "),
+  ]
+  max_splits = rng.below(100)
+  plan = rewrite(searches[rng.below(searches.size)], mapping, max_splits)
+  expect count_text_tests(plan.screen) <= (max_splits + 1) * text_count * part_count
 }
