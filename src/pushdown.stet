@@ -39,6 +39,15 @@ pub fn is_joined(source: Source) -> Bool {
   }
 }
 
+fn recodes_a_join(source: Source) -> Bool {
+  match source {
+    :stored(_) | :constant(_) => false
+    :defaulted(inner, _) | :scaled(inner, _) => recodes_a_join(inner)
+    :recoded(inner, _) => is_joined(inner)
+    :joined(left, _, right) => recodes_a_join(left) or recodes_a_join(right)
+  }
+}
+
 // `budget` limits the ways in which one text is split. Each split of a join is split again by the
 // joins inside it, so they share the budget, or the condition could grow exponentially.
 // allow(deep-input): it only goes as deep as the source does.
@@ -120,7 +129,12 @@ fn push_join(
   }
 
   seam = Seam.of(test, separator, budget)
-  share = budget / (seam.branching + 1)
+
+  // Each text in a set usually has a budget of its own. But a recoding turns one text into many,
+  // so if those will be split again, every split has to be paid for.
+  is_multiplied = recodes_a_join(left) or recodes_a_join(right)
+  spent = if is_multiplied { seam.splits.size } else { seam.branching }
+  share = budget / (spent + 1)
 
   // Where one side is missing, the joined text is just the other.
   on_left = push_test(left, test, lean, share)

@@ -50,6 +50,18 @@ test "beyond max_splits the remainder decides, whether or not the test is negate
   expect rewrite(wanted, joining(["a", "b"]), max_splits: 2).is_exact()
 }
 
+test "each text of a set has its own max_splits, unless a part is a merged join" {
+  wanted = name.one_of(List.filled_by(300, at => Value.text("x y z{at}")))
+  var mapping = joining(["a", "b", "c"])
+  expect rewrite(wanted, mapping).is_exact()
+
+  merged = join([stored("a"), stored("b")], " ").merge([:text("v w")], into: :text("x y"))
+  mapping.define("name", join([merged, stored("c")], " "))
+  expect rewrite(wanted, mapping).remainder == wanted
+  expect rewrite(wanted, mapping, max_splits: 2000).is_exact()
+  expect rewrite(name.equals(:text("x y z")), mapping).is_exact()
+}
+
 // Leaves out the tests of presence, which go with each split but aren't what max_splits counts.
 fn count_text_tests(condition: Condition) -> Int {
   match condition {
