@@ -83,6 +83,8 @@ pub fn join(parts: [Source], separator: Str) -> Source {
 // Returns a condition that matches the same records. It's usually shorter, though it may not be the
 // shortest.
 pub fn simplify(wanted: Condition) -> Condition {
+  claim terminates
+  claim never panics except ["deep recursion", "deep values"]
   claim every record: Record { result.matches(record) == wanted.matches(record) }
 
   simplifier.simplify(wanted)

@@ -36,6 +36,8 @@ pub fn either(take a: Condition, take b: Condition) -> Condition {
 }
 
 pub fn Condition.matches(self, record: Record) -> Bool {
+  claim terminates
+  claim never panics except ["deep recursion"]
   claim result == holds(self, record)
 
   match self {

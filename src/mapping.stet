@@ -49,6 +49,8 @@ pub fn Mapping.keep(edit self, names: [Str]) {
 
 // Returns an old record in today's shape.
 pub fn Mapping.convert(self, record: Record) -> Record fails ConversionError {
+  claim terminates
+  claim never panics except ["deep recursion"]
   claim succeeds == can_convert(self, record)
   claim if succeeds { converts_to(self, record, result) }
   claim if fails error { is_real(error, self, record) }

@@ -44,6 +44,8 @@ pub fn Plan.is_exact(self) -> Bool { @remainder.is_constant(true) }
 // Returns an old record in today's shape if it matches. It's only converted if it passes the
 // screen.
 pub fn Plan.select(self, record: Record) -> Record? fails ConversionError {
+  claim terminates
+  claim never panics except ["deep recursion"]
   claim fails == (holds(@screen, record) and not can_convert(@mapping, record))
   claim if fails error { is_real(error, @mapping, record) }
   claim if succeeds and result is some(found) { converts_to(@mapping, record, found) }
