@@ -1,6 +1,6 @@
 // Compares the package with model.tests.
 
-import backfilter { Problem, Record, rewrite, simplify }
+import backfilter { Condition, Problem, Record, rewrite, simplify }
 import ./drawing { Drawer }
 import ./model { Query, Shape }
 
@@ -61,6 +61,42 @@ test "a plan finds the model's matches, and never one that can't be converted" (
       :failed(_) => expect plan.select(record) is none
     }
   }
+}
+
+fn count_tests(condition: Condition) -> Int {
+  match condition {
+    :field(_, _) => 1
+    :negated(inner) => count_tests(inner)
+    :all_of(parts) | :any_of(parts) => parts.sum(part => count_tests(part))
+  }
+}
+
+fn expect_simple(condition: Condition) {
+  match condition {
+    :field(_, _) => {}
+    :negated(inner) => expect inner is :field(_, _)
+    :all_of(parts) | :any_of(parts) => {
+      expect parts.size != 1
+      for at, part in parts {
+        expect part is not (:all_of([]) | :any_of([]))
+        expect (condition, part) is not ((:all_of(_), :all_of(_)) | (:any_of(_), :any_of(_)))
+        expect not parts[..at].any(earlier => earlier.text() == part.text())
+        expect_simple(part)
+      }
+    }
+  }
+}
+
+// The claims would all hold if nothing were simplified.
+test "what's simplified is flat, has no constant or repeated part, and gains no test" (seed: u32) {
+  search = Search(seed)
+  wanted = search.query.build()
+  expect count_tests(simplify(wanted)) <= count_tests(wanted)
+  expect_simple(simplify(wanted))
+
+  plan = rewrite(wanted, search.shape.build())
+  expect_simple(plan.screen)
+  expect_simple(plan.remainder)
 }
 
 // The tests above would still pass if a change to the drawing left them nothing to find.
