@@ -53,7 +53,14 @@ Start with `field(name)`, and combine with `Condition.all_of`, `any_of` and `neg
 
 Apart from `is_missing`, a test is false of a missing field or a value of another kind, so its negation is true. In SQL, write a negation as `(…) IS NOT TRUE`.
 
-Only joined text leaves a remainder: when its order is tested, or when the wanted text can be divided among the parts in more than about 256 ways. Pass `max_splits` to `rewrite` to change that number.
+Only joined text leaves a remainder: when its order is tested, or when dividing the wanted text among the parts uses up `rewrite`'s `max_splits`, which is 256 unless you pass another. That's roughly a number of ways, but a join passes at most half to the joins inside it once it has divided the text, so ten nested joins can use it up on one separator. Each text of a set has its own allowance, unless a part is itself a merged or recoded join.
+
+## What's slow
+- **Screening by a large set on a joined or rounded field.** The screen has alternatives for each value, and `matches` tries them in turn. With 1,000 values that's about 10 µs a record, where converting and then matching takes 0.1 µs.
+- **Rewriting many tests of a field against a large set or recoding.** Each may visit every value. A set of 20,000 with as many excluded prefixes takes about a second.
+- **Thousands of nested groups that turn out to be one,** as through double negations. They're sorted again at each level, and 4,000 take about a second.
+- **Joins that are nested a hundred deep,** which can take from a second to over 20. Give one `join` all the parts where you can.
+- **Long text with many separators,** since each split holds a copy. A megabyte with 250 takes 750 MB.
 
 ## What's proved
 These hold for every condition and mapping, and every record that `mapping.convert` can convert (proved.stet):
@@ -63,14 +70,15 @@ These hold for every condition and mapping, and every record that `mapping.conve
 - A condition that does name a joined field is still screened by its other tests: a record is excluded if it couldn't match however the tests of joined fields came out. So in the example above, no record passes unless its grams round to 3, 4 or 5 kilos.
 
 So do these:
-- **Rewriting.** `rewrite` succeeds exactly when the condition names only today's fields. `UnknownField` names a field that's in the condition and not in the mapping. `rewrite` always ends, and only panics if it runs out of stack.
+- **Rewriting.** `rewrite` succeeds exactly when the condition names only today's fields. `UnknownField` names a field that's in the condition and not in the mapping.
 - **Converting.** `convert` gives each field its source's value, and fails exactly when some field can't be made. `ConversionError` names such a field, and a problem that it really has.
 - **A record that can't be converted** is never a match. `select` fails with such an error if the record passes the screen, and otherwise returns none.
 - **Simplifying** never changes the matches.
-- **Builders.** Each test in the table of conditions matches just the values that its name says, up to the ends of Int. Each source in the table of mappings has the value given there, and `join` does for any number of parts. `define`, `rename` and `keep` set the fields that they name, and no other.
+- **No hang or crash.** `rewrite`, `simplify`, `matches`, `convert` and `select` always end, and only panic if they run out of stack or memory.
+- **Builders.** Each test in the table of conditions names just its own field, and matches just the values that its name says, up to the ends of Int. Each source in the table of mappings has the value given there, and `join` does for any number of parts. `define`, `rename` and `keep` set the fields that they name, and no other.
 
 The proofs stop here:
-- They cover calls that return or fail. Nesting that's deep enough to exhaust the stack panics, and so does a `join` of no parts. Only `rewrite` is proved to have no other panic. Nothing is proved about time or memory.
+- They cover calls that return or fail. Nesting that's deep enough to exhaust the stack panics, and so does a `join` of no parts. The builders and printing aren't proved to have no other panic. Nothing is proved about time or memory.
 - They don't say whether a record that can't be converted passes the screen, or which error is reported if it has several.
 - They judge a screen by `matches`. If you translate it for your own store, that translation isn't covered.
 
@@ -78,4 +86,4 @@ These are only tested: how short the screen and the remainder are, how tight the
 
 The proofs go by the package's own definitions of matching and converting. To check those, tests/modeled.tests compares the package with a plain model that shares none of its logic. It draws every builder, every kind of value, numbers up to the ends of Int, and records that can't be converted.
 
-test/large.stet runs conditions of 100,000 values and prints their times, each under a second when last measured. It doesn't fail if they grow.
+tests/growing.tests limits the work on deeply nested conditions. test/large.stet runs conditions of 100,000 values and prints their times, each under a second when last measured. It fails if one takes over 30 seconds.
