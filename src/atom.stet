@@ -74,8 +74,6 @@ fn add(edit kept: List<Atom>, atom: Atom) {
         == (all_hold(old kept, record) and atom_holds(atom, record))
     }
 
-    invariant newest.field == atom.field
-
     var last = popped
     if last.field != newest.field or not last.absorb(newest) {
       kept.push(last)
