@@ -3,6 +3,7 @@
 
 pub module
 
+import ./src/columns
 import ./src/condition { mentions }
 import ./src/joining {
   can_join_all, halves_join_alike, is_text_or_missing, joined_text, splits_alike, text_of,
@@ -29,6 +30,11 @@ pub type Problem = source.Problem
 
 pub type Plan = plan.Plan
 pub type UnknownField = plan.UnknownField
+
+pub type Table = columns.Table
+pub type Column = columns.Column
+pub type Kind = columns.Kind
+pub type InvalidColumnName = columns.InvalidColumnName
 
 // Turns a condition on today's shape into a screen for old records, and a remainder to check after
 // conversion. proved.stet states what the two guarantee.

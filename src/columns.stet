@@ -1,0 +1,39 @@
+// Describes the SQLite table that holds the old records.
+
+// Numbers and flags are in INTEGER columns, where a flag is 0 or 1. Texts are in TEXT columns, as
+// UTF-8 without NUL.
+pub type Kind = whole | text | flag
+
+// NULL is a missing field.
+pub data Column { name: Text, kind: Kind, is_nullable: Bool }
+
+// A field that has no column is kept somewhere else, and may have any value or none.
+pub type Table { pub readonly columns: Map<Text, Column> }
+
+// `field` is the name in the old shape.
+pub data InvalidColumnName { field: Text }
+
+pub InvalidColumnName is Shown {
+  fn text(self) -> Text {
+    "the column for the field {@field} has an empty name, or one with NUL"
+  }
+}
+
+pub fn Table.new() -> Table {
+  claim result.columns.is_empty()
+
+  Table { columns: Map() }
+}
+
+// Gives an old field its column, or replaces the one that it had.
+pub fn Table.describe(edit self, field: Str, take column: Column) fails InvalidColumnName {
+  claim fails == (old column.name.is_empty() or old column.name.has(0))
+  claim if fails error { error.field == field and identical(self, old self) }
+  claim if succeeds { @columns.get(field) == old column }
+  claim every other: Text {
+    other == field or @columns.get(other) == (old @columns).get(other)
+  }
+
+  if column.name.is_empty() or column.name.has(0) { fail InvalidColumnName { field } }
+  @columns[field] = column
+}
