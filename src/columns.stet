@@ -1,8 +1,18 @@
 // Describes the SQLite table that holds the old records.
 
+import ./value { Value }
+
 // Numbers and flags are in INTEGER columns, where a flag is 0 or 1. Texts are in TEXT columns, as
 // UTF-8 without NUL.
 pub type Kind = whole | text | flag
+
+internal fn Kind.can_hold(self, value: Value) -> Bool {
+  match value {
+    :whole(_) => self is :whole
+    :text(text) => self is :text and not text.has(0)
+    :flag(_) => self is :flag
+  }
+}
 
 // NULL is a missing field.
 pub data Column { name: Text, kind: Kind, is_nullable: Bool }
