@@ -3,6 +3,7 @@
 
 pub module
 
+import ./src/clause
 import ./src/columns
 import ./src/condition { mentions }
 import ./src/joining {
@@ -35,6 +36,7 @@ pub type Table = columns.Table
 pub type Column = columns.Column
 pub type Kind = columns.Kind
 pub type InvalidColumnName = columns.InvalidColumnName
+pub type Clause = clause.Clause
 
 // Turns a condition on today's shape into a screen for old records, and a remainder to check after
 // conversion. proved.stet states what the two guarantee.
@@ -50,6 +52,10 @@ pub fn rewrite(wanted: Condition, mapping: Mapping, max_splits: Size = 256) -> P
 
   plan.make_plan(wanted, mapping, max_splits)
 }
+
+// Writes a plan's screen as a clause for SQLite to run on the old table. Unless the answer
+// `is_exact`, pass each fetched record to the plan's `select`.
+pub fn where_clause(search: Plan, table: Table) -> Clause { clause.make_clause(search, table) }
 
 // The start of a source: the old record's field of this name.
 pub fn stored(take name: Text) -> Source {

@@ -1,0 +1,32 @@
+// Turns a plan into a clause for SQLite, and says what that leaves to check.
+
+import ./columns { Table }
+import ./condition { Condition }
+import ./plan { Plan }
+import ./settle { settle }
+import ./sqlite { translate }
+
+pub type Clause {
+  // One expression to put after WHERE. It needs no brackets before `AND …`.
+  pub readonly sql: Text,
+  // The old fields that the screen names and that have no column, sorted, each once.
+  pub readonly fields_without_column: List<Text>,
+  // True if the clause alone decides, so that the database can count or page the matches.
+  pub readonly is_exact: Bool,
+}
+
+pub fn make_clause(plan: Plan, table: Table) -> Clause {
+  var names = Set<Text>()
+  collect_fields(plan.screen, edit names)
+  fields_without_column = names.keys().filter(name => not table.columns.has(name)).sorted()
+  is_exact = fields_without_column.is_empty() and plan.is_exact()
+  Clause { sql: translate(settle(plan.screen, table), table), fields_without_column, is_exact }
+}
+
+fn collect_fields(condition: Condition, edit names: Set<Text>) {
+  match condition {
+    :field(name, _) => names.put(name)
+    :negated(inner) => collect_fields(inner, edit names)
+    :all_of(parts) | :any_of(parts) => for part in parts { collect_fields(part, edit names) }
+  }
+}

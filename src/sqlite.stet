@@ -1,0 +1,54 @@
+// Writes a settled screen in SQLite's language.
+
+import ./columns { Column, Table }
+import ./condition { Condition }
+import ./quoting { identifier, text_literal }
+import ./value { Test, Value }
+
+// The expression is 1 for a row that matches, and 0 or NULL for any other.
+pub fn translate(condition: Condition, table: Table) -> Text {
+  match condition {
+    :field(name, test) => comparison(column_of(name, table), test)
+    :negated(:field(name, :present)) => "{identifier(column_of(name, table).name)} IS NULL"
+    // NOT would leave a NULL as it is, and TRUE would mean a column if the table had one so named.
+    :negated(inner) => "({translate(inner, table)}) IS NOT 1"
+    :all_of([]) => "1"
+    :any_of([]) => "0"
+    :all_of(parts) => "({parts.map(part => translate(part, table)).join(" AND ")})"
+    :any_of(parts) => "({parts.map(part => translate(part, table)).join(" OR ")})"
+  }
+}
+
+fn column_of(field: Str, table: Table) -> Column {
+  table.columns.get(field) else panic("settle leaves no field without a column")
+}
+
+fn comparison(column: Column, test: Test) -> Text {
+  name = identifier(column.name)
+
+  // This overrides the column's collation. A function's result doesn't inherit that.
+  operand = if column.kind is :text { "{name} COLLATE BINARY" } else { name }
+  match test {
+    :present => "{name} IS NOT NULL"
+    :one_of(values) if values.size == 1 => "{operand} = {literal(values.key_at(0))}"
+    :one_of(values) => "{operand} IN ({values.map(value => literal(value)).join(", ")})"
+    :between(low, high) if high == Int.max_value() => "{operand} >= {low}"
+    :between(low, high) if low == Int.min_value() => "{operand} <= {high}"
+    :between(low, high) => "{operand} BETWEEN {low} AND {high}"
+    // An index can serve a range, and FF sorts after every byte of UTF-8.
+    :starts_with(prefix) =>
+      "{operand} BETWEEN {text_literal(prefix)} AND {text_literal(prefix)} || x'ff'"
+    :ends_with(suffix) => "substr({name}, -{suffix.char_count()}) = {text_literal(suffix)}"
+    :contains(part) => "instr({name}, {text_literal(part)}) > 0"
+    :sorts_from(bound) => "{operand} >= {text_literal(bound)}"
+    :sorts_before(bound) => "{operand} < {text_literal(bound)}"
+  }
+}
+
+fn literal(value: Value) -> Text {
+  match value {
+    :whole(number) => "{number}"
+    :text(text) => text_literal(text)
+    :flag(flag) => "{Int(flag)}"
+  }
+}

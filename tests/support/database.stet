@@ -1,0 +1,77 @@
+// Runs clauses on a real SQLite table named t, which is built afresh for each call.
+
+import backfilter { Value }
+import codec
+import exec
+import json { Json }
+
+pub type Row = List<Value?>
+pub type Database { setup: List<Text> }
+pub data SqliteError { message: Text }
+
+pub fn Database.new(columns: Str, rows: [Row]) -> Database {
+  tuples = rows.map(row => "({row.map(cell => cell_sql(cell)).join(", ")})")
+  Database { setup: ["CREATE TABLE t ({columns})", "INSERT INTO t VALUES {tuples.join(", ")}"] }
+}
+
+// A text is written in hex, so that the rows can't share a mistake with the package's quoting.
+fn cell_sql(cell: Value?) -> Text {
+  match cell {
+    none => "NULL"
+    some(:whole(number)) => "{number}"
+    some(:text(text)) => "CAST(x'{codec.hex(text)}' AS TEXT)"
+    some(:flag(flag)) => if flag { "1" } else { "0" }
+  }
+}
+
+pub fn Database.index(edit self, column: Str) {
+  @setup.push("CREATE INDEX by_{@setup.size} ON t ({column})")
+}
+
+// Returns the positions of the rows that each clause selects, from 0.
+pub fn Database.select_each(self, clauses: [Text]) -> List<List<Int>> {
+  answers = @run(clauses.map(sql => "SELECT rowid - 1 FROM t WHERE {sql}"))
+  answers.map(rows => rows.map(at => at.to_int() else panic("a row id is a number")).sorted())
+}
+
+pub fn Database.expect_rows(self, sql: Str, expected: [Int]) {
+  found = @select_each([sql])[0]
+  check(found == expected, "selected {found}, and not {expected}: {sql.first_bytes(500)}")
+}
+
+pub fn Database.expect_error(self, sql: Str, expected: Str) {
+  _ = @select_each([sql]) catch SqliteError { message } {
+    return check(message == expected, "got {message}, and not {expected}: {sql}")
+  }
+
+  check(false, "SQLite reported no error: {sql}")
+}
+
+pub fn Database.expect_index_search(self, sql: Str) {
+  steps = @run(["EXPLAIN QUERY PLAN SELECT * FROM t WHERE {sql}"])[0]
+  is_searched = steps.any(step => step.starts_with("SEARCH t") and step.contains("INDEX by_"))
+  check(is_searched, "no index was searched: {sql.first_bytes(500)}")
+}
+
+pub fn check(is_true: Bool, complaint: Str) {
+  if is_true { return }
+  Console.print(complaint)
+  panic("a check failed")
+}
+
+data Answer { rows: List<Text>, error: Text? = none }
+
+Answer is Json
+
+// Returns the last column of each query's rows.
+fn Database.run(self, queries: [Text]) -> List<List<Text>> {
+  input = json.encode(@setup + queries)
+  options = exec.Start { input_permit: exec.any_input() }
+  output = exec.output("tests/support/run_sql.py", options, input: input.bytes)
+  answers = json.decode<List<Answer>>(output)
+  for answer in answers {
+    if answer.error is some(message) { fail SqliteError { message } }
+  }
+
+  answers[@setup.size..].map(answer => answer.rows)
+}
