@@ -6,6 +6,7 @@ pub module
 import ./src/clause
 import ./src/columns
 import ./src/condition { mentions }
+import ./src/expression
 import ./src/joining {
   can_join_all, halves_join_alike, is_text_or_missing, joined_text, splits_alike, text_of,
 }
@@ -37,6 +38,7 @@ pub type Column = columns.Column
 pub type Kind = columns.Kind
 pub type InvalidColumnName = columns.InvalidColumnName
 pub type Clause = clause.Clause
+pub type NestedTooDeeply = expression.NestedTooDeeply
 
 // Turns a condition on today's shape into a screen for old records, and a remainder to check after
 // conversion. proved.stet states what the two guarantee.
@@ -55,7 +57,9 @@ pub fn rewrite(wanted: Condition, mapping: Mapping, max_splits: Size = 256) -> P
 
 // Writes a plan's screen as a clause for SQLite to run on the old table. Unless the answer
 // `is_exact`, pass each fetched record to the plan's `select`.
-pub fn where_clause(search: Plan, table: Table) -> Clause { clause.make_clause(search, table) }
+pub fn where_clause(search: Plan, table: Table) -> Clause fails NestedTooDeeply {
+  clause.make_clause(search, table)
+}
 
 // The start of a source: the old record's field of this name.
 pub fn stored(take name: Text) -> Source {

@@ -2,6 +2,7 @@
 
 import ./columns { Table }
 import ./condition { Condition }
+import ./expression { NestedTooDeeply }
 import ./plan { Plan }
 import ./settle { settle }
 import ./sqlite { translate }
@@ -15,12 +16,12 @@ pub type Clause {
   pub readonly is_exact: Bool,
 }
 
-pub fn make_clause(plan: Plan, table: Table) -> Clause {
+pub fn make_clause(plan: Plan, table: Table) -> Clause fails NestedTooDeeply {
   var names = Set<Text>()
   collect_fields(plan.screen, edit names)
   fields_without_column = names.keys().filter(name => not table.columns.has(name)).sorted()
   is_exact = fields_without_column.is_empty() and plan.is_exact()
-  Clause { sql: translate(settle(plan.screen, table), table), fields_without_column, is_exact }
+  Clause { sql: translate(settle(plan.screen, table), table).sql, fields_without_column, is_exact }
 }
 
 fn collect_fields(condition: Condition, edit names: Set<Text>) {

@@ -2,20 +2,18 @@
 
 import ./columns { Column, Table }
 import ./condition { Condition }
+import ./expression { Expression, NestedTooDeeply, conjunction, disjunction }
 import ./quoting { identifier, text_literal }
 import ./value { Test, Value }
 
-// The expression is 1 for a row that matches, and 0 or NULL for any other.
-pub fn translate(condition: Condition, table: Table) -> Text {
+pub fn translate(condition: Condition, table: Table) -> Expression fails NestedTooDeeply {
   match condition {
-    :field(name, test) => comparison(column_of(name, table), test)
-    :negated(:field(name, :present)) => "{identifier(column_of(name, table).name)} IS NULL"
-    // NOT would leave a NULL as it is, and TRUE would mean a column if the table had one so named.
-    :negated(inner) => "({translate(inner, table)}) IS NOT 1"
-    :all_of([]) => "1"
-    :any_of([]) => "0"
-    :all_of(parts) => "({parts.map(part => translate(part, table)).join(" AND ")})"
-    :any_of(parts) => "({parts.map(part => translate(part, table)).join(" OR ")})"
+    :field(name, test) => Expression(comparison(column_of(name, table), test))
+    :negated(:field(name, :present)) =>
+      Expression("{identifier(column_of(name, table).name)} IS NULL")
+    :negated(inner) => translate(inner, table).negated()
+    :all_of(parts) => conjunction(parts.map(part => translate(part, table)))
+    :any_of(parts) => disjunction(parts.map(part => translate(part, table)))
   }
 }
 

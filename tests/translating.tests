@@ -1,6 +1,6 @@
 // What can be seen of a clause without a database. The scripts in test/ have SQLite run them.
 
-import backfilter { Condition, field }
+import backfilter { Condition, NestedTooDeeply, field }
 import ./support/parcels { clause_for, parcel_table, sql_for }
 
 const city = field("city")
@@ -27,3 +27,5 @@ test "the fields without a column are sorted, each once, even if their tests are
   expect clause.sql == "0"
   expect clause.fields_without_column == ["first", "last", "town"] and not clause.is_exact
 }
+
+expect NestedTooDeeply {}.text() == "the screen is nested too deeply for SQLite: over 24 levels"

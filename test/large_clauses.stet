@@ -1,0 +1,124 @@
+// Has SQLite run wide and deep clauses, and prints how long the wide ones took.
+
+import backfilter {
+  Column, Condition, Mapping, NestedTooDeeply, Record, Table, Value, field, rewrite, where_clause,
+}
+import /tests/support/database { Database, Row, check }
+import /tests/support/parcels { sql_for }
+
+// The slowest case takes a few seconds, and took many minutes when the planner saw all of it.
+const time_limit = 60s
+
+fn main() {
+  wide_screens()
+
+  for levels in [10, 24] {
+    check(runs(levels, tests_per_level: 1), "{levels} levels should run")
+  }
+
+  for levels in [25, 1500, 100_000] {
+    check(not runs(levels, tests_per_level: 1), "{levels} levels should be refused")
+  }
+
+  for count in [19, 35, 80] {
+    check(runs(22, tests_per_level: count), "22 levels of {count} tests should run")
+  }
+}
+
+fn wide_screens() {
+  var database = Database("grams INTEGER, first TEXT, last TEXT, town TEXT, paid INTEGER", [
+    [:whole(499), :text("A1"), :text("L1"), :text("York"), none],
+    [:whole(500), :text("A1"), :text("L2"), :text("York"), none],
+    [:whole(1500), none, :text("L1"), none, :flag(true)],
+    [:whole(9998499), :text("A2999 L2999"), none, :text("T99999"), none],
+    [:whole(9998500), none, none, none, none],
+  ])
+
+  for column in ["grams", "first", "last", "town", "paid"] { database.index(column) }
+
+  is_even = field("kilos").one_of(List.filled_by(5000, at => Value.whole(2 * at)))
+  is_named = field("name").one_of(List.filled_by(3000, at => Value.text("A{at} L{at}")))
+  in_towns = field("city").one_of(List.filled_by(100_000, at => Value.text("T{at}")))
+  in_york = field("city").equals(:text("York"))
+  in_either_index = Condition.any_of([in_york, field("paid").equals(:flag(true))])
+
+  cases: List<(Text, Condition, List<Int>)> = [
+    ("5,000 ranges", is_even, [0, 2, 3]),
+    ("none of 5,000 ranges", :negated(is_even), [1, 4]),
+    ("3,000 joined names", is_named, [0, 3]),
+    ("a set of 100,000 texts", in_towns, [3]),
+    ("two large sets", :all_of([is_named, is_even]), [0, 3]),
+    ("two indexes and 3,000 exceptions", :all_of([in_either_index, :negated(is_named)]), [1, 2]),
+    ("a megabyte of quotes", field("city").starts_with("'".repeat(1_000_000)), []),
+  ]
+
+  for (title, wanted, expected) in cases {
+    started = Clock.monotonic()
+    database.expect_rows(sql_for(wanted), expected)
+    elapsed = Clock.monotonic() - started
+    Console.print("{title}: {elapsed}")
+    check(elapsed <= time_limit, "that case took too long")
+  }
+
+  database.expect_index_search(sql_for(:all_of([:negated(is_even), in_york])))
+}
+
+// Each level is an "and" or an "or" in turn, of the next level and some tests of new fields.
+// Returns false if that's refused. Otherwise it has to select the screen's rows.
+fn runs(levels: Int, tests_per_level: Int) -> Bool {
+  names = List.filled_by(1 + levels * tests_per_level, at => "n{at}")
+  var mapping = Mapping {}, table = Table()
+  for at, name in names {
+    mapping.keep([name])
+    table.describe(name, Column {
+      name,
+      kind: if at == 0 { :text } else { :whole },
+      is_nullable: true,
+    })
+  }
+
+  // No test takes more of the parser's stack than this one.
+  var wanted = Condition.negated(field("n0").starts_with("a"))
+  for level in 0..levels {
+    var parts =
+      names[1 + level * tests_per_level..][..tests_per_level].map(name => field(name).at_least(1))
+    parts.push(wanted)
+    wanted = if level % 2 == 0 { :all_of(parts) } else { :any_of(parts) }
+  }
+
+  plan = rewrite(wanted, mapping)
+  clause = where_clause(plan, table) catch NestedTooDeeply {} { return false }
+
+  rows = deciding_rows(levels, tests_per_level)
+  expected = List
+    .filled_by(rows.size, at => at)
+    .filter(at => plan.screen.matches(record_of(names, rows[at])))
+  database = Database("n0 TEXT, " + names[1..].map(name => "{name} INTEGER").join(", "), rows)
+  database.expect_rows(clause.sql, expected)
+  database.expect_rows("rowid IN (SELECT rowid FROM t WHERE {clause.sql} AND 1)", expected)
+  true
+}
+
+// The first row leaves the answer to the innermost test. In each other row, one level decides.
+fn deciding_rows(levels: Int, tests_per_level: Int) -> List<Row> {
+  var undecided: Row = [none]
+  for level in 0..levels {
+    undecided.grow_by(tests_per_level, Value.whole(1 - level % 2))
+  }
+
+  var rows = List.filled(1 + levels, undecided)
+  for level in 0..levels {
+    rows[1 + level][(1 + level) * tests_per_level] = Value.whole(level % 2)
+  }
+
+  rows
+}
+
+fn record_of(names: [Text], row: Row) -> Record {
+  var record = Record()
+  for at, cell in row {
+    if cell is some(value) { record[names[at]] = value }
+  }
+
+  record
+}
