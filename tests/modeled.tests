@@ -1,8 +1,8 @@
-// Compares the package with model.tests.
+// Compares the package with support/model.stet.
 
 import backfilter { Condition, Problem, Record, rewrite, simplify }
-import ./drawing { Drawer }
-import ./model { Query, Shape }
+import ./support/drawing { Drawer }
+import ./support/model { Query, Shape }
 
 type Search { shape: Shape, records: List<Record>, samples: List<Record>, query: Query }
 

@@ -5,7 +5,7 @@ import backfilter { Divisor, Multiplier, Record, Value }
 import random
 import ./model { Query, Question, Recipe, Shape }
 
-const pieces: List<Text> = ["a", "b", "é", " "]
+const plain_pieces: List<Text> = ["a", "b", "é", " "]
 const separators: List<Text> = ["", " ", "a ", "éé"]
 
 const multipliers: List<Multiplier> = [
@@ -23,18 +23,21 @@ const multipliers: List<Multiplier> = [
 
 const divisors: List<Divisor> = [1, 2, 3, 4, 1000, 1 << 32, 1 << 62, Int.max_value()]
 
-pub type Drawer { rng: random.Rng }
+// Its texts are made of `pieces`.
+pub type Drawer { rng: random.Rng, pieces: List<Text> }
 type Kind = number | text | flag
 
-pub fn Drawer.new(seed: u32) -> Drawer { Drawer { rng: random.new(seed) } }
+pub fn Drawer.new(seed: u32, pieces: [Text] = plain_pieces) -> Drawer {
+  Drawer { rng: random.new(seed), pieces }
+}
 
-fn Drawer.pick<T: Copy>(edit self, choices: [T]) -> T { choices[@rng.below(choices.size)] }
-fn Drawer.one_in(edit self, count: Int) -> Bool { @rng.below(count) == 0 }
+pub fn Drawer.pick<T: Copy>(edit self, choices: [T]) -> T { choices[@rng.below(choices.size)] }
+pub fn Drawer.one_in(edit self, count: Int) -> Bool { @rng.below(count) == 0 }
 
 // Returns the number or a neighbor, since that's where bounds and roundings go wrong.
 fn Drawer.near(edit self, number: Int) -> Int { number.checked_add(@rng.below(3) - 1) else number }
 
-fn Drawer.number(edit self) -> Int {
+pub fn Drawer.number(edit self) -> Int {
   small = @rng.below(9) - 4
   @near(match @rng.below(8) {
     0 => @pick([Int.min_value(), Int.max_value()])
@@ -44,9 +47,9 @@ fn Drawer.number(edit self) -> Int {
   })
 }
 
-fn Drawer.text(edit self) -> Text {
+pub fn Drawer.text(edit self) -> Text {
   var text = ""
-  for _ in 0..@rng.below(3) { text += @pick(pieces) }
+  for _ in 0..@rng.below(3) { text += @pick(@pieces) }
   text
 }
 
