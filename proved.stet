@@ -1,10 +1,15 @@
 // The package's promises, stated with the calls that its users make.
 
-import ./backfilter { Condition, Mapping, Record, Value, field, rewrite }
-import ./src/condition { can_give, hiding_other_fields_changes_nothing, mentions }
+import ./backfilter { Condition, Mapping, Plan, Record, Table, Value, field, rewrite, where_clause }
+import ./src/columns { fits_table }
+import ./src/condition {
+  can_give, hiding_keeps_the_true_answer, hiding_other_fields_changes_nothing, mentions,
+}
 import ./src/mapping { can_convert, is_real }
 import ./src/plan { names_no_join, with_joins_hidden }
 import ./src/scale { scaled }
+import ./src/settle { settle }
+import ./src/value { PartialRecord }
 
 pub proof fn screen_loses_no_match(
   wanted: Condition,
@@ -127,6 +132,66 @@ pub proof fn bound_passes_just_what_rounds_into_range(
       and mapping.convert(record) succeeds {
     rewrite(field(name).between(low, high), mapping, limit).screen.matches(record)
       == (low <= scaled(scale, number) <= high)
+  }
+}
+
+// A proof can't see what SQLite does. So the next three are about `settle`'s result, which is the
+// condition that a clause spells out.
+pub proof fn clause_passes_what_the_screen_could(plan: Plan, table: Table, record: Record) {
+  require fits_table(record, table)
+  claim if where_clause(plan, table) returns clause {
+    settle(plan.screen, table).matches(record)
+      == can_give(plan.screen, true, PartialRecord { record, hidden: clause.fields_without_column })
+  }
+
+  claim if where_clause(plan, table) returns clause {
+    if clause.fields_without_column.is_empty() or plan.screen.matches(record) {
+      settle(plan.screen, table).matches(record) == plan.screen.matches(record)
+    }
+  }
+
+  if where_clause(plan, table) returns clause {
+    row = PartialRecord { record, hidden: clause.fields_without_column }
+    hiding_keeps_the_true_answer(plan.screen, row)
+    if row.hidden.is_empty() { hiding_other_fields_changes_nothing(plan.screen, true, row) }
+  }
+}
+
+pub proof fn clause_loses_no_match(
+  wanted: Condition,
+  mapping: Mapping,
+  limit: Size,
+  table: Table,
+  record: Record,
+) {
+  require fits_table(record, table)
+  claim if rewrite(wanted, mapping, limit) returns plan
+      and where_clause(plan, table) succeeds
+      and mapping.convert(record) returns converted {
+    if wanted.matches(converted) { settle(plan.screen, table).matches(record) }
+  }
+
+  if rewrite(wanted, mapping, limit) returns plan {
+    clause_passes_what_the_screen_could(plan, table, record)
+  }
+}
+
+pub proof fn exact_clause_passes_only_matches(
+  wanted: Condition,
+  mapping: Mapping,
+  limit: Size,
+  table: Table,
+  record: Record,
+) {
+  require fits_table(record, table)
+  claim if rewrite(wanted, mapping, limit) returns plan
+      and where_clause(plan, table) returns clause
+      and mapping.convert(record) returns converted {
+    if clause.is_exact and settle(plan.screen, table).matches(record) { wanted.matches(converted) }
+  }
+
+  if rewrite(wanted, mapping, limit) returns plan {
+    clause_passes_what_the_screen_could(plan, table, record)
   }
 }
 

@@ -1,7 +1,7 @@
 // Turns a plan into a clause for SQLite, and says what that leaves to check.
 
 import ./columns { Table }
-import ./condition { Condition }
+import ./condition { Condition, mentions }
 import ./expression { NestedTooDeeply }
 import ./plan { Plan }
 import ./settle { settle }
@@ -17,6 +17,17 @@ pub type Clause {
 }
 
 pub fn make_clause(plan: Plan, table: Table) -> Clause fails NestedTooDeeply {
+  claim if succeeds {
+    every name: Text {
+      result.fields_without_column.has(name)
+        == (mentions(plan.screen, name) and not table.columns.has(name))
+    }
+  }
+
+  claim if succeeds {
+    result.is_exact == (result.fields_without_column.is_empty() and plan.is_exact())
+  }
+
   var names = Set<Text>()
   collect_fields(plan.screen, edit names)
   fields_without_column = names.keys().filter(name => not table.columns.has(name)).sorted()
@@ -25,6 +36,10 @@ pub fn make_clause(plan: Plan, table: Table) -> Clause fails NestedTooDeeply {
 }
 
 fn collect_fields(condition: Condition, edit names: Set<Text>) {
+  claim every name: Text {
+    names.has(name) == ((old names).has(name) or mentions(condition, name))
+  }
+
   match condition {
     :field(name, _) => names.put(name)
     :negated(inner) => collect_fields(inner, edit names)

@@ -1,6 +1,6 @@
 // Describes the SQLite table that holds the old records.
 
-import ./value { Value }
+import ./value { Record, Value }
 
 // Numbers and flags are in INTEGER columns, where a flag is 0 or 1. Texts are in TEXT columns, as
 // UTF-8 without NUL.
@@ -46,4 +46,17 @@ pub fn Table.describe(edit self, field: Str, take column: Column) fails InvalidC
 
   if column.name.is_empty() or column.name.has(0) { fail InvalidColumnName { field } }
   @columns[field] = column
+}
+
+pub spec fn fits_column(found: Value?, column: Column) -> Bool {
+  match found {
+    none => column.is_nullable
+    some(:whole(_)) => column.kind is :whole
+    some(:text(text)) => column.kind is :text and not text.has(0)
+    some(:flag(_)) => column.kind is :flag
+  }
+}
+
+pub spec fn fits_table(record: Record, table: Table) -> Bool {
+  every name, column in table.columns { fits_column(record.get(name), column) }
 }

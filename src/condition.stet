@@ -114,6 +114,20 @@ pub proof fn hiding_other_fields_changes_nothing(
   }
 }
 
+pub proof fn hiding_keeps_the_true_answer(condition: Condition, partial: PartialRecord) {
+  claim can_give(condition, holds(condition, partial.record), partial)
+
+  match condition {
+    :field(_, _) => {}
+    :negated(inner) => hiding_keeps_the_true_answer(inner, partial)
+    :all_of(parts) | :any_of(parts) => {
+      prove every part in parts { can_give(part, holds(part, partial.record), partial) } by {
+        hiding_keeps_the_true_answer(part, partial)
+      }
+    }
+  }
+}
+
 // This needs an induction because equal sets may hold their values in different orders.
 pub proof fn equal_conditions_agree(a: Condition, b: Condition, record: Record) {
   claim if a == b { holds(a, record) == holds(b, record) }

@@ -1,18 +1,43 @@
 // Cuts a screen down to the tests that a table's columns have to answer.
 
-import ./columns { Column, Kind, Table }
-import ./condition { Condition }
+import ./columns { Column, Kind, Table, fits_column, fits_table }
+import ./condition { Condition, can_give, holds, mentions }
 import ./simplify { simplify }
-import ./value { Test }
+import ./value { PartialRecord, Record, Test, Value, passes }
 
 // In the result, each test is of a field that has a column, and asks about that column's kind. No
 // text has NUL.
 pub fn settle(screen: Condition, table: Table) -> Condition {
+  claim every row: PartialRecord {
+    if is_row(row, table, screen) { holds(result, row.record) == can_give(screen, true, row) }
+  }
+
+  claim every name: Text {
+    if mentions(result, name) { table.columns.has(name) }
+  }
+
   simplify(settled(screen, table, helpful: true))
+}
+
+// The record fits the table. Of the condition's fields, just those without a column are hidden.
+pub spec fn is_row(row: PartialRecord, table: Table, condition: Condition) -> Bool {
+  fits_table(row.record, table) and every name: Text {
+    if mentions(condition, name) { row.hidden.has(name) != table.columns.has(name) }
+  }
 }
 
 // A test of a field without a column gives the `helpful` answer, which lets the row pass.
 fn settled(condition: Condition, table: Table, helpful: Bool) -> Condition {
+  claim every row: PartialRecord {
+    if is_row(row, table, condition) {
+      (holds(result, row.record) == helpful) == can_give(condition, helpful, row)
+    }
+  }
+
+  claim every name: Text {
+    if mentions(result, name) { table.columns.has(name) }
+  }
+
   match condition {
     :field(name, test) => {
       column = table.columns.get(name) else return Condition.constant(helpful)
@@ -25,6 +50,12 @@ fn settled(condition: Condition, table: Table, helpful: Bool) -> Condition {
 }
 
 fn settled_test(name: Str, test: Test, column: Column) -> Condition {
+  claim every record: Record {
+    if fits_column(record.get(name), column) {
+      holds(result, record) == passes(test, record.get(name))
+    }
+  }
+
   fitted = for_kind(test, column.kind)
   if fitted is :present and not column.is_nullable { return Condition.constant(true) }
   :field(name, fitted)
@@ -32,6 +63,10 @@ fn settled_test(name: Str, test: Test, column: Column) -> Condition {
 
 // Returns a test that agrees with this one on every value that such a column can hold.
 fn for_kind(test: Test, kind: Kind) -> Test {
+  claim every value: Value {
+    if kind.can_hold(value) { passes(result, value) == passes(test, value) }
+  }
+
   match test {
     :present => :present
     :one_of(values) => :one_of(values.filter(value => kind.can_hold(value)))
@@ -51,6 +86,19 @@ fn for_kind(test: Test, kind: Kind) -> Test {
 
 // Returns the first text without NUL that doesn't sort before `bound`.
 fn next_storable(bound: Str) -> Text {
+  claim not result.has(0)
+  claim every text: Text { text.has(0) or (text < result) == (text < bound) }
+
   at = bound.find(0) else return bound
-  bound[..at] + "\x01"
+  next = bound[..at] + "\x01"
+  prove every text: Text { text.has(0) or (text < next) == (text < bound) } by {
+    only_nul_lies_between(text, bound, at)
+  }
+
+  next
+}
+
+proof fn only_nul_lies_between(text: [u8], bound: [u8], at: Size) {
+  require at < bound.size and bound[at] == 0
+  claim text.has(0) or (text < bound[..at] + [1]) == (text < bound)
 }

@@ -81,6 +81,7 @@ pub fn Drawer.shape(edit self) -> Shape {
   Shape { recipes: Map.of(Kind.all, kind => ("{kind.name}0", @recipe(kind, 3))) }
 }
 
+// allow(may-not-terminate): `depth` counts down.
 fn Drawer.recipe(edit self, kind: Kind, depth: Int) -> Recipe {
   if depth <= 0 or @one_in(8) { return :stored("{kind.name}{@rng.below(3)}") }
 
@@ -99,6 +100,7 @@ fn Drawer.recipe(edit self, kind: Kind, depth: Int) -> Recipe {
 
 // The query's values are taken from `samples`, which are in today's shape. Otherwise a bound would
 // seldom fall beside a large number, and joined text would seldom match.
+// allow(may-not-terminate): `depth` counts down.
 pub fn Drawer.query(edit self, samples: [Record], depth: Int = 3) -> Query {
   if depth <= 0 or @one_in(4) {
     kind = @pick(Kind.all)
