@@ -234,7 +234,7 @@ fn Group.finish(take self) -> Condition {
   } by {
     // Each list is a subset of the other.
     subset_differs(given, subgroups, is_any, record)
-    subset_differs(subgroups, given, is_any, record)
+    subset_differs(subgroups, given, is_any, record)  // This is the other direction.
   }
 
   prove every partial: PartialRecord {
