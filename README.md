@@ -26,7 +26,7 @@ fn main() {
 }
 ```
 
-`plan.screen` is the condition for the old shape, and `plan.remainder` is what's left to check after conversion. `plan.select` applies both, and only converts a record that passes the screen. To screen in your own store, translate `plan.screen`, which is a plain variant, and then check `plan.remainder.matches(converted)`. `stet run demo/main.stet` runs a longer example.
+`plan.screen` is the condition for the old shape, and `plan.remainder` is what's left to check after conversion. `plan.select` applies both, and only converts a record that passes the screen. SQLite can run the screen for you (see below). For another store, translate `plan.screen`, which is a plain variant, and then check `plan.remainder.matches(converted)`. `stet run demo/main.stet` runs a longer example.
 
 ## Mappings
 A record is a Map from names to whole numbers, texts and flags. A mapping lists each of today's fields, by `keep(names)`, `rename(old_name, to: name)` or `define(name, source)`. `rewrite` fails with `UnknownField` if the condition names any other.
@@ -51,14 +51,73 @@ Start with `field(name)`, and combine with `Condition.all_of`, `any_of` and `neg
 | Whole numbers | `between`, `at_least`, `at_most`, `above`, `below` |
 | Text, byte by byte | `starts_with`, `ends_with`, `contains`, `sorts_from`, `sorts_before` |
 
-Apart from `is_missing`, a test is false of a missing field or a value of another kind, so its negation is true. In SQL, write a negation as `(…) IS NOT TRUE`.
+Apart from `is_missing`, a test is false of a missing field or a value of another kind, so its negation is true. If you write SQL by hand, a negation is `(…) IS NOT TRUE`.
 
 Only joined text leaves a remainder: when its order is tested, or when dividing the wanted text among the parts uses up `rewrite`'s `max_splits`, which is 256 unless you pass another. That's roughly a number of ways, but a join passes at most half to the joins inside it once it has divided the text, so ten nested joins can use it up on one separator. Each text of a set has its own allowance, unless a part is itself a merged or recoded join.
 
+## Screening in SQLite
+`where_clause(plan, table)` writes the screen as a clause for SQLite 3.40. The package opens no database.
+
+```stet
+import lib/backfilter {
+  Column, Condition, Mapping, Record, Table, field, rewrite, stored, where_clause,
+}
+
+fn main() {
+  var mapping = Mapping {}
+  mapping.rename("town", to: "city")
+  mapping.define("kilos", stored("grams").scale(1, 1000, :half_up))
+
+  // The table has the weights, but the towns are kept somewhere else.
+  var table = Table()
+  table.describe("grams", Column { name: "weight_g", kind: :whole, is_nullable: true })
+
+  wanted = Condition.all_of([field("kilos").between(3, 5), field("city").starts_with("Le")])
+  plan = rewrite(wanted, mapping)
+  clause = where_clause(plan, table)
+
+  // SELECT * FROM parcels WHERE `weight_g` BETWEEN 2500 AND 5499
+  statement = "SELECT * FROM parcels WHERE {clause.sql}"
+  Console.print(statement)
+  // ["town"] false
+  Console.print("{clause.fields_without_column} {clause.is_exact}")
+
+  // Map { "city": "Leeds", "kilos": 3 }
+  for record in fetch(statement) {
+    if plan.select(record) is some(found) { Console.print("{found}") }
+  }
+}
+
+// This stands in for your own code, which runs the statement and makes an old record of each row.
+// It leaves out each NULL, and adds the fields that are kept elsewhere.
+fn fetch(_statement: Str) -> List<Record> {
+  [
+    Map.of_pairs([("grams", :whole(2500)), ("town", :text("Leeds"))]),
+    Map.of_pairs([("grams", :whole(5499)), ("town", :text("York"))]),
+  ]
+}
+```
+
+`table.describe` gives an old field its column, or replaces the one that it had. It fails with `InvalidColumnName` if the name is empty or has NUL. A `:whole` or a `:flag` (0 or 1) is in an INTEGER column. A `:text` is in a TEXT column, as UTF-8 without NUL, under any collation. NULL is a missing field. Nothing is promised for a row that breaks the description, or for a database in UTF-16.
+
+| The answer's | What it is |
+|-|-|
+| `sql` | One expression, with its values written in. You can append `AND …` without adding brackets |
+| `fields_without_column` | The fields that the screen names and that have no column, sorted, each once |
+| `is_exact` | True when that list is empty and the plan has no remainder. The clause alone then decides, so you can count or page in the database. It may still select a row that can't be converted |
+
+If every field has a column, the clause selects just the rows that the screen passes. Otherwise each test of a field without one comes out whichever way helps the row to pass. What the description settles is left out, such as a test for another kind than the column's. A screen that's one equality, set, number range, text bound or nonempty prefix can search an ordinary index, given the default collation.
+
+SQLite reports an error if the table lacks a column that the clause uses, unless the name means something else in your statement, as `rowid`, `oid`, `_rowid_` or an alias does.
+
+**A clause may have 24 levels of groups,** and beyond that `where_clause` fails with `NestedTooDeeply`. That leaves room to use it in a subquery. Levels are counted in what's left of the screen, where a join, a merge or a default can add some to your condition's. A group of more than 20 parts is divided into inner groups, which count too, so 5,000 alternatives take three levels.
+
 ## What's slow
+- **A clause with tens of thousands of alternatives.** SQLite's time to prepare one grows with the square of their number: about 0.2 s for 5,000 ranges, and 5 s for 30,000. A set on a field that's only renamed is one test, and 100,000 values take 0.2 s.
+- **A large "and" in a clause.** SQLite can only search an index for its smallest parts, up to the one that makes 16 tests. The rest are hidden from its planner by `IS 1`, since it would take minutes over them, or fail.
 - **Screening by a large set on a joined or rounded field.** The screen has alternatives for each value, and `matches` tries them in turn. With 1,000 values that's about 10 µs a record, where converting and then matching takes 0.1 µs.
 - **Rewriting many tests of a field against a large set or recoding.** Each may visit every value. A set of 20,000 with as many excluded prefixes takes about a second.
-- **Thousands of nested groups that turn out to be one,** as through double negations. They're sorted again at each level, and 4,000 take about a second.
+- **Thousands of nested groups that turn out to be one,** as through double negations, or alternatives that a table's description rules out. They're sorted again at each level, and 4,000 take about a second.
 - **Joins that are nested a hundred deep,** which can take from a second to over 20. Give one `join` all the parts where you can.
 - **Long text with many separators,** since each split holds a copy. A megabyte with 250 takes 750 MB.
 
@@ -77,13 +136,25 @@ So do these:
 - **No hang or crash.** `rewrite`, `simplify`, `matches`, `convert` and `select` always end, and only panic if they run out of stack or memory.
 - **Builders.** Each test in the table of conditions names just its own field, and matches just the values that its name says, up to the ends of Int. Each source in the table of mappings has the value given there, and `join` does for any number of parts. `define`, `rename` and `keep` set the fields that they name, and no other.
 
+A clause is written in two steps: the screen is cut down to a condition on the table's columns, and that's spelled out in SQL. These are proved of that condition, for every record that fits the description:
+- It passes just the records that the screen could pass, however the tests of fields without a column came out. If there are none, those are the screen's own.
+- It never excludes a record that would match after conversion. If the answer `is_exact`, every record that it passes and that can be converted is a match.
+
+And these of the rest:
+- **The answer** lists just the screen's fields that have no column, and `is_exact` just when there are none and no remainder.
+- **Quoting.** By SQLite's rule for quotes, a quoted text or column name is one token, which reads back as that text.
+- **Describing** sets that field's column and no other. It fails just for a name that's empty or has NUL, and then names the field and changes nothing.
+
 The proofs stop here:
-- They cover calls that return or fail. Nesting that's deep enough to exhaust the stack panics, and so does a `join` of no parts. The builders and printing aren't proved to have no other panic. Nothing is proved about time or memory.
+- They cover calls that return or fail. Nesting that's deep enough to exhaust the stack panics, and so does a `join` of no parts. The builders, `where_clause` and printing aren't proved to have no other panic. Nothing is proved about time or memory.
 - They don't say whether a record that can't be converted passes the screen, or which error is reported if it has several.
 - They judge a screen by `matches`. If you translate it for your own store, that translation isn't covered.
+- They don't say that a clause's SQL means the same as its condition, or that every text in it is quoted.
 
-These are only tested: how short the screen and the remainder are, how tight the screen is on joined text, when a condition on joined text leaves no remainder, the limit that `max_splits` sets, and printing.
+These are only tested: how short the screen and the remainder are, how tight the screen is on joined text, when a condition on joined text leaves no remainder, the limit that `max_splits` sets, and printing. So are the rows that SQLite selects, its use of indexes, what's left out of a clause, when one is refused as too deep, and that the listed fields are sorted, each once.
 
 The proofs go by the package's own definitions of matching and converting. To check those, tests/modeled.tests compares the package with a plain model that shares none of its logic. It draws every builder, every kind of value, numbers up to the ends of Int, and records that can't be converted.
 
 tests/growing.tests limits the work on deeply nested conditions. test/large.stet runs conditions of 100,000 values and prints their times, each under a second when last measured. It fails if one takes over 30 seconds.
+
+The other scripts in test/ have SQLite run clauses, through Python's `sqlite3` module: small examples, wide and deep ones, and 6,000 drawn searches that are compared with the model. `stet test --scripts` runs them.
