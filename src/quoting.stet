@@ -1,6 +1,8 @@
-// Writes a text or a name as one SQLite token.
+// Writes a text or a name as one SQLite token. Neither may have NUL, since SQLite stops reading a
+// statement there, and has no way to escape one.
 
 pub fn text_literal(text: Str) -> Text {
+  require not text.has(0)
   claim is_token_for(result, '\'', text)
 
   quoted(text, "'")
@@ -9,6 +11,7 @@ pub fn text_literal(text: Str) -> Text {
 // SQLite takes a name in double quotes for a text if there's no such column. In backticks, that's
 // an error.
 pub fn identifier(name: Str) -> Text {
+  require not name.has(0)
   claim is_token_for(result, '`', name)
 
   quoted(name, "`")
@@ -17,8 +20,7 @@ pub fn identifier(name: Str) -> Text {
 fn quoted(text: Str, mark: Str) -> Text {
   proved require mark == "'" or mark == "`"
 
-  // SQLite stops reading a statement at a NUL, and has no way to escape one.
-  require not text.has(0)
+  proved require not text.has(0)
   claim is_token_for(result, mark[0], text)
 
   body = text.replace(mark, mark + mark) + mark

@@ -29,3 +29,17 @@ test "the fields without a column are sorted, each once, even if their tests are
 }
 
 expect NestedTooDeeply {}.text() == "the screen is nested too deeply for SQLite: over 24 levels"
+
+test "a wanted text may have NUL anywhere, and none reaches the clause" (head: Text, tail: Text) {
+  (tested, text) = (field(each("city", "name")), "{head}\0{tail}")
+  searches = [
+    tested.equals(:text(text)),
+    tested.starts_with(text),
+    tested.ends_with(text),
+    tested.contains(text),
+    tested.sorts_from(text),
+    tested.sorts_before(text),
+  ]
+
+  for wanted in searches { expect not sql_for(wanted).has(0) }
+}
