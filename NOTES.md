@@ -1,7 +1,7 @@
 # Notes
 
 ## Open questions
-- **Should a column named `rowid`, `oid` or `_rowid_` be refused?** If the table has no such column, SQLite reads its row id and reports no error, however the name is quoted. They're accepted, since a table may really have one, and the row id may be what's meant.
+- **Should a wanted text be cut even where that would lose a match?** The ticket on widths says to cut each one. But with a width of 5, "isn't Wolverhampton" would then drop Wolverton, and "ends with ton" would find neither. Rule 6 comes first, so for such tests the clause keeps each row whose whole text could match.
 
 ## Rules that must always hold
 1. The screen never excludes a record that would match once it's converted.
@@ -12,6 +12,8 @@
 6. A clause never leaves out a row that fits my description of the table and would match after conversion. Selecting by the plan from the fetched records then gives exactly my matches.
 7. When the answer says that the clause alone decides, every selected row that can be converted is a match.
 8. No wanted text or column name can change what the statement does.
+9. A row whose texts are all shorter than their columns' widths is selected just as it would be without the widths.
+10. A table with no widths gets the same answers as it did before there were widths.
 
 ## Other rules
 - Simplifying reorders a group: tests of one field come first, sorted by name, and then nested groups.
@@ -23,6 +25,10 @@
 - A large set is pushed back exactly, even where checking it costs more than converting the record.
 - A join of no parts, or nesting that exhausts the stack, is the caller's mistake, and panics.
 - A bad column name is refused when it's described, whether or not a screen uses it, and the field keeps any column that it had.
+- `rowid`, `oid` and `_rowid_` are accepted as column names, though SQLite reads the row id if the table has no such column.
+- A width is refused if it's below 1, or is for a number or a flag. The field then keeps any column and width that it had.
+- A stored text that's exactly as long as its column's width may have been cut, and the clause treats it so.
+- If the screen names a field whose column has a width, the clause doesn't decide alone, even if the width makes no difference to that test.
 - A field without a column is listed even if its only tests are in an alternative that the description rules out.
 - No stored text has NUL, so a test that could only pass with one is left out of the clause too.
 - Only what's left in a clause counts toward its limit on nesting.
