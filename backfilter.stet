@@ -36,7 +36,9 @@ pub type UnknownField = plan.UnknownField
 pub type Table = columns.Table
 pub type Column = columns.Column
 pub type Kind = columns.Kind
+pub type Width = columns.Width
 pub type InvalidColumnName = columns.InvalidColumnName
+pub type InvalidWidth = columns.InvalidWidth
 pub type Clause = clause.Clause
 pub type NestedTooDeeply = expression.NestedTooDeeply
 

@@ -17,8 +17,15 @@ internal fn Kind.can_hold(self, value: Value) -> Bool {
 // NULL is a missing field.
 pub data Column { name: Text, kind: Kind, is_nullable: Bool }
 
-// A field that has no column is kept somewhere else, and may have any value or none.
-pub type Table { pub readonly columns: Map<Text, Column> }
+// A number of Unicode code points.
+pub type Width = Int where it >= 1
+
+pub type Table {
+  // A field that has no column is kept somewhere else, and may have any value or none.
+  pub readonly columns: Map<Text, Column>,
+  // The fields whose columns hold only the start of a text.
+  pub readonly widths: Map<Text, Width>,
+}
 
 // `field` is the name in the old shape.
 pub data InvalidColumnName { field: Text }
@@ -29,23 +36,60 @@ pub InvalidColumnName is Shown {
   }
 }
 
-pub fn Table.new() -> Table {
-  claim result.columns.is_empty()
+// `field` is the name in the old shape.
+pub data InvalidWidth { field: Text }
 
-  Table { columns: Map() }
+pub InvalidWidth is Shown {
+  fn text(self) -> Text {
+    "the column for the field {@field} has a width below 1, or has a width and isn't text"
+  }
 }
 
-// Gives an old field its column, or replaces the one that it had.
+pub fn Table.new() -> Table {
+  claim result.columns.is_empty() and result.widths.is_empty()
+
+  Table { columns: Map(), widths: Map() }
+}
+
+// Gives an old field its column, or replaces the one that it had, along with any width.
 pub fn Table.describe(edit self, field: Str, take column: Column) fails InvalidColumnName {
   claim fails == (old column.name.is_empty() or old column.name.has(0))
   claim if fails error { error.field == field and identical(self, old self) }
-  claim if succeeds { @columns.get(field) == old column }
-  claim every other: Text {
-    other == field or @columns.get(other) == (old @columns).get(other)
-  }
+  claim if succeeds { @columns.get(field) == old column and not @widths.has(field) }
+  claim differs_only_in(field, self, old self)
 
   if column.name.is_empty() or column.name.has(0) { fail InvalidColumnName { field } }
   @columns[field] = column
+  _ = @widths.swap_remove(field)
+}
+
+// Like `describe`, for a text column that holds just the field's first `width` characters, or all
+// of a shorter text. It's a separate method so that callers of `describe` needn't handle its
+// failure.
+pub fn Table.describe_narrow(edit self, field: Str, take column: Column, width: Int)
+    fails InvalidColumnName | InvalidWidth {
+  spec is_bad_width = width < 1 or old column.kind is not :text
+
+  claim fails == (is_bad_width or old column.name.is_empty() or old column.name.has(0))
+  claim if fails InvalidWidth { field: named } { named == field and is_bad_width }
+  claim if fails InvalidColumnName { field: named } { named == field and not is_bad_width }
+  claim if fails { identical(self, old self) }
+  claim if succeeds {
+    @columns.get(field) == old column and @widths.get(field) == width
+  }
+
+  claim differs_only_in(field, self, old self)
+
+  if width < 1 or column.kind is not :text { fail InvalidWidth { field } }
+  @describe(field, column)
+  @widths[field] = width
+}
+
+spec fn differs_only_in(field: Str, a: Table, b: Table) -> Bool {
+  every other: Text {
+    other == field
+      or a.columns.get(other) == b.columns.get(other) and a.widths.get(other) == b.widths.get(other)
+  }
 }
 
 pub spec fn fits_column(found: Value?, column: Column) -> Bool {
