@@ -3,6 +3,7 @@
 import ./columns { Table }
 import ./condition { Condition, mentions }
 import ./expression { NestedTooDeeply }
+import ./filter { filter_for }
 import ./plan { Plan }
 import ./settle { settle }
 import ./sqlite { translate }
@@ -25,14 +26,19 @@ pub fn make_clause(plan: Plan, table: Table) -> Clause fails NestedTooDeeply {
   }
 
   claim if succeeds {
-    result.is_exact == (result.fields_without_column.is_empty() and plan.is_exact())
+    result.is_exact
+      == (result.fields_without_column.is_empty()
+        and plan.is_exact()
+        and every name: Text { not (mentions(plan.screen, name) and table.widths.has(name)) })
   }
 
   var names = Set<Text>()
   collect_fields(plan.screen, edit names)
   fields_without_column = names.keys().filter(name => not table.columns.has(name)).sorted()
-  is_exact = fields_without_column.is_empty() and plan.is_exact()
-  Clause { sql: translate(settle(plan.screen, table), table).sql, fields_without_column, is_exact }
+  has_width = names.any(name => table.widths.has(name))
+  is_exact = fields_without_column.is_empty() and not has_width and plan.is_exact()
+  filter = filter_for(settle(plan.screen, table), table)
+  Clause { sql: translate(filter, table).sql, fields_without_column, is_exact }
 }
 
 fn collect_fields(condition: Condition, edit names: Set<Text>) {

@@ -30,6 +30,11 @@ pub fn Expression.negated(self) -> Expression {
   Expression { ..self, sql: "({@sql}) IS NOT 1", is_negation: true }
 }
 
+// Gives one test an alternative. It still counts as one, so a width doesn't make a clause deeper.
+pub fn Expression.or_else(self, test: Str) -> Expression {
+  Expression { ..self, sql: "({@sql} OR {test})" }
+}
+
 pub fn disjunction(take parts: List<Expression>) -> Expression fails NestedTooDeeply {
   if parts.is_empty() { return Expression("0") }
   bracketed(bundled(parts, " OR "), " OR ")

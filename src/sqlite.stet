@@ -1,20 +1,28 @@
-// Writes a settled screen in SQLite's language.
+// Writes a filter in SQLite's language.
 
+import ./atom { Atom }
 import ./columns { Column, Table }
-import ./condition { Condition }
 import ./expression { Expression, NestedTooDeeply, conjunction, disjunction }
+import ./filter { Filter }
 import ./quoting { identifier, text_literal }
 import ./value { Test, Value }
 
-pub fn translate(condition: Condition, table: Table) -> Expression fails NestedTooDeeply {
-  match condition {
-    :field(name, test) => Expression(comparison(column_of(name, table), test))
-    :negated(:field(name, :present)) =>
-      Expression("{identifier(column_of(name, table).name)} IS NULL")
-    :negated(inner) => translate(inner, table).negated()
+pub fn translate(filter: Filter, table: Table) -> Expression fails NestedTooDeeply {
+  match filter {
+    :atom(atom) => atom_expression(atom, column_of(atom.field, table))
+    :atom_or_full(atom, width) => {
+      column = column_of(atom.field, table)
+      atom_expression(atom, column).or_else("length({identifier(column.name)}) >= {width}")
+    }
     :all_of(parts) => conjunction(parts.map(part => translate(part, table)))
     :any_of(parts) => disjunction(parts.map(part => translate(part, table)))
   }
+}
+
+fn atom_expression(atom: Atom, column: Column) -> Expression {
+  if not atom.is_negated { return Expression(comparison(column, atom.test)) }
+  if atom.test is :present { return Expression("{identifier(column.name)} IS NULL") }
+  Expression(comparison(column, atom.test)).negated()
 }
 
 fn column_of(field: Str, table: Table) -> Column {

@@ -1,7 +1,7 @@
 // The mapping and the old table that the examples of clauses share.
 
 import backfilter {
-  Clause, Column, Condition, Kind, Mapping, Table, join, rewrite, stored, where_clause,
+  Clause, Column, Condition, Kind, Mapping, Plan, Table, join, rewrite, stored, where_clause,
 }
 
 const old_fields: List<(Text, Kind)> = [
@@ -24,13 +24,23 @@ pub fn parcel_table(without: [Str] = []) -> Table {
   table
 }
 
-pub fn clause_for(wanted: Condition, table: Table) -> Clause {
+pub fn narrow_table(name: Str, width: Int) -> Table {
+  var table = parcel_table()
+  table.describe_narrow(name, Column { name, kind: :text, is_nullable: true }, width)
+  table
+}
+
+pub fn plan_for(wanted: Condition) -> Plan {
   var mapping = Mapping {}
   mapping.define("kilos", stored("grams").scale(1, 1000, :half_up))
   mapping.rename("town", to: "city")
   mapping.define("name", join([stored("first"), stored("last")], " "))
   mapping.keep(["paid"])
-  where_clause(rewrite(wanted, mapping), table)
+  rewrite(wanted, mapping)
+}
+
+pub fn clause_for(wanted: Condition, table: Table) -> Clause {
+  where_clause(plan_for(wanted), table)
 }
 
 pub fn sql_for(wanted: Condition) -> Text { clause_for(wanted, parcel_table()).sql }
