@@ -4,24 +4,28 @@ import backfilter {
   Column, Condition, Mapping, NestedTooDeeply, Record, Table, Value, field, rewrite, where_clause,
 }
 import /tests/support/database { Database, Row, check }
-import /tests/support/parcels { sql_for }
+import /tests/support/parcels { clause_for, narrow_table, parcel_table, sql_for }
 
 // The slowest case takes a few seconds, and took many minutes when the planner saw all of it.
 const time_limit = 60s
 
 fn main() {
   wide_screens()
+  wide_screens_on_narrow_columns()
+  for has_width in [false, true] { deep_screens(has_width) }
+}
 
+fn deep_screens(has_width: Bool) {
   for levels in [10, 24] {
-    check(runs(levels, tests_per_level: 1), "{levels} levels should run")
+    check(runs(levels, tests_per_level: 1, has_width), "{levels} levels should run")
   }
 
   for levels in [25, 1500, 100_000] {
-    check(not runs(levels, tests_per_level: 1), "{levels} levels should be refused")
+    check(not runs(levels, tests_per_level: 1, has_width), "{levels} levels should be refused")
   }
 
   for count in [19, 35, 80] {
-    check(runs(22, tests_per_level: count), "22 levels of {count} tests should run")
+    check(runs(22, tests_per_level: count, has_width), "22 levels of {count} tests should run")
   }
 }
 
@@ -52,20 +56,57 @@ fn wide_screens() {
     ("a megabyte of quotes", field("city").starts_with("'".repeat(1_000_000)), []),
   ]
 
+  run_timed(cases, database, parcel_table())
+  database.expect_index_search(sql_for(:all_of([:negated(is_even), in_york])))
+}
+
+fn wide_screens_on_narrow_columns() {
+  var database = Database("first TEXT, last TEXT", [
+    [:text("A1"), :text("L1")],
+    [:text("A1"), :text("L2")],
+    [:text("A2999"), :text("L299")],
+    [none, :text("Li")],
+  ])
+
+  for column in ["first", "last"] { database.index(column) }
+
+  is_named = field("name").one_of(List.filled_by(3000, at => Value.text("A{at} L{at}")))
+  has_ending = Condition.any_of(List.filled_by(3000, at => field("name").ends_with("L{2 * at}")))
+  cases: List<(Text, Condition, List<Int>)> = [
+    ("3,000 cut names", is_named, [0, 2]),
+    ("none of 3,000 cut names", :negated(is_named), [1, 2, 3]),
+    ("3,000 endings", has_ending, [1, 2]),
+    ("none of 3,000 endings", :negated(has_ending), [0, 2, 3]),
+    ("3,000 cut names and endings", :all_of([is_named, has_ending]), [2]),
+  ]
+
+  run_timed(cases, database, narrow_table("last", 4))
+
+  towns = Database("town TEXT", [[:text("T9999")], [:text("T1")], [:text("York")]])
+  in_towns = field("city").one_of(List.filled_by(100_000, at => Value.text("T{at}")))
+  run_timed(
+    [
+      ("100,000 cut texts", in_towns, [0, 1]),
+      ("none of 100,000 cut texts", :negated(in_towns), [0, 2]),
+    ],
+    towns,
+    narrow_table("town", 5),
+  )
+}
+
+fn run_timed(cases: [(Text, Condition, List<Int>)], database: Database, table: Table) {
   for (title, wanted, expected) in cases {
     started = Clock.monotonic()
-    database.expect_rows(sql_for(wanted), expected)
+    database.expect_rows(clause_for(wanted, table).sql, expected)
     elapsed = Clock.monotonic() - started
     Console.print("{title}: {elapsed}")
     check(elapsed <= time_limit, "that case took too long")
   }
-
-  database.expect_index_search(sql_for(:all_of([:negated(is_even), in_york])))
 }
 
 // Each level is an "and" or an "or" in turn, of the next level and some tests of new fields.
 // Returns false if that's refused. Otherwise it has to select the screen's rows.
-fn runs(levels: Int, tests_per_level: Int) -> Bool {
+fn runs(levels: Int, tests_per_level: Int, has_width: Bool) -> Bool {
   names = List.filled_by(1 + levels * tests_per_level, at => "n{at}")
   var mapping = Mapping {}, table = Table()
   for at, name in names {
@@ -77,8 +118,12 @@ fn runs(levels: Int, tests_per_level: Int) -> Bool {
     })
   }
 
-  // No test takes more of the parser's stack than this one.
-  var wanted = Condition.negated(field("n0").starts_with("a"))
+  if has_width { table.describe_narrow("n0", table.columns["n0"], width: 5) }
+
+  // No test takes more of the parser's stack than these.
+  var wanted = Condition.negated(
+    if has_width { field("n0").ends_with("a") } else { field("n0").starts_with("a") }
+  )
   for level in 0..levels {
     var parts =
       names[1 + level * tests_per_level..][..tests_per_level].map(name => field(name).at_least(1))
