@@ -1,10 +1,11 @@
 // The package's promises, stated with the calls that its users make.
 
 import ./backfilter { Condition, Mapping, Plan, Record, Table, Value, field, rewrite, where_clause }
-import ./src/columns { fits_table }
+import ./src/columns { fills_no_column, fits_table }
 import ./src/condition {
   can_give, hiding_keeps_the_true_answer, hiding_other_fields_changes_nothing, mentions,
 }
+import ./src/filter { filter_for, is_whole_for, selects }
 import ./src/mapping { can_convert, is_real }
 import ./src/plan { names_no_join, with_joins_hidden }
 import ./src/scale { scaled }
@@ -135,18 +136,23 @@ pub proof fn bound_passes_just_what_rounds_into_range(
   }
 }
 
-// A proof can't see what SQLite does. So the next three are about `settle`'s result, which is the
-// condition that a clause spells out.
+// A proof can't see what SQLite does. So the next four are about the filter that a clause spells
+// out, on the row that the table has for a record.
 pub proof fn clause_passes_what_the_screen_could(plan: Plan, table: Table, record: Record) {
   require fits_table(record, table)
+
+  spec is_selected = selects(filter_for(settle(plan.screen, table), table), table, record)
+  spec is_whole = is_whole_for(plan.screen, table, record)
+
   claim if where_clause(plan, table) returns clause {
-    settle(plan.screen, table).matches(record)
-      == can_give(plan.screen, true, PartialRecord { record, hidden: clause.fields_without_column })
+    could_pass =
+      can_give(plan.screen, true, PartialRecord { record, hidden: clause.fields_without_column })
+    if could_pass or is_whole { is_selected == could_pass }
   }
 
   claim if where_clause(plan, table) returns clause {
-    if clause.fields_without_column.is_empty() or plan.screen.matches(record) {
-      settle(plan.screen, table).matches(record) == plan.screen.matches(record)
+    if clause.fields_without_column.is_empty() and is_whole or plan.screen.matches(record) {
+      is_selected == plan.screen.matches(record)
     }
   }
 
@@ -155,6 +161,23 @@ pub proof fn clause_passes_what_the_screen_could(plan: Plan, table: Table, recor
     hiding_keeps_the_true_answer(plan.screen, row)
     if row.hidden.is_empty() { hiding_other_fields_changes_nothing(plan.screen, true, row) }
   }
+}
+
+pub proof fn widths_change_nothing_for_short_texts(
+  plan: Plan,
+  narrow: Table,
+  wide: Table,
+  record: Record,
+) {
+  require identical(narrow.columns, wide.columns) and wide.widths.is_empty()
+  require fits_table(record, narrow) and fills_no_column(record, narrow)
+  claim if where_clause(plan, narrow) succeeds and where_clause(plan, wide) succeeds {
+    selects(filter_for(settle(plan.screen, narrow), narrow), narrow, record)
+      == selects(filter_for(settle(plan.screen, wide), wide), wide, record)
+  }
+
+  clause_passes_what_the_screen_could(plan, narrow, record)
+  clause_passes_what_the_screen_could(plan, wide, record)
 }
 
 pub proof fn clause_loses_no_match(
@@ -168,7 +191,9 @@ pub proof fn clause_loses_no_match(
   claim if rewrite(wanted, mapping, limit) returns plan
       and where_clause(plan, table) succeeds
       and mapping.convert(record) returns converted {
-    if wanted.matches(converted) { settle(plan.screen, table).matches(record) }
+    if wanted.matches(converted) {
+      selects(filter_for(settle(plan.screen, table), table), table, record)
+    }
   }
 
   if rewrite(wanted, mapping, limit) returns plan {
@@ -187,7 +212,9 @@ pub proof fn exact_clause_passes_only_matches(
   claim if rewrite(wanted, mapping, limit) returns plan
       and where_clause(plan, table) returns clause
       and mapping.convert(record) returns converted {
-    if clause.is_exact and settle(plan.screen, table).matches(record) { wanted.matches(converted) }
+    if clause.is_exact and selects(filter_for(settle(plan.screen, table), table), table, record) {
+      wanted.matches(converted)
+    }
   }
 
   if rewrite(wanted, mapping, limit) returns plan {

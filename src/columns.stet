@@ -101,6 +101,24 @@ pub spec fn fits_column(found: Value?, column: Column) -> Bool {
   }
 }
 
+// What a column of that width holds of a field's value.
+pub spec fn held(found: Value?, width: Width?) -> Value? {
+  if found is some(:text(text)) and width is some(count) {
+    :text(text.first_chars(count))
+  } else {
+    found
+  }
+}
+
+pub spec fn fills(found: Value?, width: Width) -> Bool {
+  found is some(:text(text)) and text.char_count() >= width
+}
+
+pub spec fn fills_no_column(record: Record, table: Table) -> Bool {
+  every name, width in table.widths { not fills(record.get(name), width) }
+}
+
+// The record is whole, so its texts may be longer than their columns' widths.
 pub spec fn fits_table(record: Record, table: Table) -> Bool {
   every name, column in table.columns { fits_column(record.get(name), column) }
 }

@@ -1,9 +1,10 @@
 // Turns a condition on whole records into one on rows, whose columns may hold just a text's start.
 
-import ./atom { Atom }
-import ./columns { Table, Width }
-import ./condition { Condition }
-import ./value { Test, Value }
+import ./atom { Atom, allows, atom_holds }
+import ./columns { Table, Width, fills, held }
+import ./condition { Condition, holds, mentions }
+import ./cutting { compares_alike_when_cut, cutting_keeps_comparisons }
+import ./value { Record, Test, Value }
 
 // A condition on what the columns hold.
 pub type Filter =
@@ -13,23 +14,73 @@ pub type Filter =
   | all_of(List<Filter>)
   | any_of(List<Filter>)
 
+// True if the filter passes the row that the table has for this record.
+pub spec fn selects(filter: Filter, table: Table, record: Record) -> Bool {
+  match filter {
+    :atom(atom) => allows(atom, cell(atom.field, table, record))
+    :atom_or_full(atom, width) =>
+      allows(atom, cell(atom.field, table, record)) or fills(cell(atom.field, table, record), width)
+    :all_of(parts) => every part in parts { selects(part, table, record) }
+    :any_of(parts) => any part in parts { selects(part, table, record) }
+  }
+}
+
+spec fn cell(name: Str, table: Table, record: Record) -> Value? {
+  held(record.get(name), table.widths.get(name))
+}
+
+// None of the texts that the condition tests may have been cut.
+pub spec fn is_whole_for(condition: Condition, table: Table, record: Record) -> Bool {
+  every name, width in table.widths {
+    not (mentions(condition, name) and fills(record.get(name), width))
+  }
+}
+
 // A row passes each test that its whole text could pass. So a negation has to reach the tests
 // before they're cut: negating one that lets extra rows in would leave matches out.
 pub fn filter_for(condition: Condition, table: Table, is_negated: Bool = false) -> Filter {
+  claim every record: Record {
+    if holds(condition, record) != is_negated { selects(result, table, record) }
+  }
+
+  claim every record: Record {
+    if is_whole_for(condition, table, record) and selects(result, table, record) {
+      holds(condition, record) != is_negated
+    }
+  }
+
   match condition {
     :field(field, test) => {
       atom = Atom { field, test, is_negated }
       if table.widths.get(field) is some(width) { cut(atom, width) } else { :atom(atom) }
     }
     :negated(inner) => filter_for(inner, table, not is_negated)
-    :all_of(parts) => grouped(is_negated, parts.map(part => filter_for(part, table, is_negated)))
-    :any_of(parts) =>
-      grouped(not is_negated, parts.map(part => filter_for(part, table, is_negated)))
+    :all_of(parts) | :any_of(parts) => {
+      filters = parts.map(part => filter_for(part, table, is_negated))
+      prove every record: Record {
+        every at, part in parts {
+          if holds(part, record) != is_negated or is_whole_for(condition, table, record) {
+            selects(filters[at], table, record) == (holds(part, record) != is_negated)
+          }
+        }
+      }
+
+      grouped((condition is :any_of(_)) != is_negated, filters)
+    }
   }
 }
 
 // Leaves out the parts that every row passes.
 fn grouped(is_any: Bool, take parts: List<Filter>) -> Filter {
+  claim every table: Table, record: Record {
+    selects(result, table, record)
+      == if is_any {
+        any part in old parts { selects(part, table, record) }
+      } else {
+        every part in old parts { selects(part, table, record) }
+      }
+  }
+
   if is_any {
     return if parts.any(part => part is :all_of([])) { :all_of([]) } else { :any_of(parts) }
   }
@@ -38,7 +89,23 @@ fn grouped(is_any: Bool, take parts: List<Filter>) -> Filter {
   :all_of(parts)
 }
 
-fn cut(take atom: Atom, width: Width) -> Filter {
+fn cut(atom: Atom, width: Width) -> Filter {
+  claim every table: Table, record: Record {
+    if table.widths.get(atom.field) == width and atom_holds(atom, record) {
+      selects(result, table, record)
+    }
+  }
+
+  claim every table: Table, record: Record {
+    if table.widths.get(atom.field) == width and not fills(record.get(atom.field), width) {
+      selects(result, table, record) == atom_holds(atom, record)
+    }
+  }
+
+  prove every text: Text, wanted: Text { compares_alike_when_cut(text, wanted, width) } by {
+    cutting_keeps_comparisons(text, wanted, width)
+  }
+
   test: Test = match (atom.test, atom.is_negated) {
     (:one_of(values), false) => :one_of(Set.of(values.map(value => start_of(value, width))))
     (:starts_with(prefix), false) => :starts_with(prefix.first_chars(width))

@@ -13,7 +13,7 @@ pub fn settle(screen: Condition, table: Table) -> Condition {
   }
 
   claim every name: Text {
-    if mentions(result, name) { table.columns.has(name) }
+    if mentions(result, name) { table.columns.has(name) and mentions(screen, name) }
   }
 
   simplify(settled(screen, table, helpful: true))
@@ -35,7 +35,7 @@ fn settled(condition: Condition, table: Table, helpful: Bool) -> Condition {
   }
 
   claim every name: Text {
-    if mentions(result, name) { table.columns.has(name) }
+    if mentions(result, name) { table.columns.has(name) and mentions(condition, name) }
   }
 
   match condition {
