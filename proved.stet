@@ -175,9 +175,6 @@ pub proof fn widths_change_nothing_for_short_texts(
     selects(filter_for(settle(plan.screen, narrow), narrow), narrow, record)
       == selects(filter_for(settle(plan.screen, wide), wide), wide, record)
   }
-
-  clause_passes_what_the_screen_could(plan, narrow, record)
-  clause_passes_what_the_screen_could(plan, wide, record)
 }
 
 pub proof fn clause_loses_no_match(

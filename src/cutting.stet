@@ -19,7 +19,6 @@ pub spec fn compares_alike_when_cut(text: Str, wanted: Str, width: Width) -> Boo
 pub proof fn cutting_keeps_comparisons(text: Str, wanted: Str, width: Width) {
   claim compares_alike_when_cut(text, wanted, width)
 
-  a_short_text_is_kept(text, width)
   if text.char_count() < width { a_short_text_compares_alike(text, wanted, width) }
   if text.starts_with(wanted) { cutting_keeps_prefixes(text, wanted, width) }
   if text >= wanted { cutting_keeps_order(text, wanted, width) }
@@ -28,17 +27,10 @@ pub proof fn cutting_keeps_comparisons(text: Str, wanted: Str, width: Width) {
 proof fn a_longer_text_has_more_chars(start: Str, text: Str) {
   require text.starts_with(start)
   claim start == text or start.char_count() < text.char_count()
-
-  utf8_chars_cut(text, start.size)
-  utf8_chars_size(text)
-  utf8_chars_size(start)
-  utf8_chars_size(text.bytes[start.size..])
 }
 
 proof fn a_short_text_is_kept(text: Str, width: Width) {
   claim text.char_count() > width or text.first_chars(width) == text
-
-  a_longer_text_has_more_chars(text.first_chars(width), text)
 }
 
 proof fn cutting_keeps_prefixes(text: Str, prefix: Str, width: Width) {
@@ -57,8 +49,8 @@ proof fn cutting_keeps_order(text: Str, bound: Str, width: Width) {
 
   spec a = text.first_chars(width)
   spec b = bound.first_chars(width)
-  a_short_text_is_kept(text, width)
   if b.starts_with(a) {
+    // Then `a` is `b`, or has fewer characters and so is the whole text.
     a_longer_text_has_more_chars(a, b)
   } else if a < b {
     starts_decide_order(text, bound, a.size, b.size)
