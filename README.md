@@ -104,13 +104,49 @@ fn fetch(_statement: Str) -> List<Record> {
 |-|-|
 | `sql` | One expression, with its values written in. You can append `AND …` without adding brackets |
 | `fields_without_column` | The fields that the screen names and that have no column, sorted, each once |
-| `is_exact` | True when that list is empty and the plan has no remainder. The clause alone then decides, so you can count or page in the database. It may still select a row that can't be converted |
+| `is_exact` | True when that list is empty, the screen names no field whose column has a width, and the plan has no remainder. The clause alone then decides, so you can count or page in the database. It may still select a row that can't be converted |
 
-If every field has a column, the clause selects just the rows that the screen passes. Otherwise each test of a field without one comes out whichever way helps the row to pass. What the description settles is left out, such as a test for another kind than the column's. A screen that's one equality, set, number range, text bound or nonempty prefix can search an ordinary index, given the default collation.
+If every field has a column with no width, the clause selects just the rows that the screen passes. Each test of a field without a column comes out whichever way helps the row to pass. What the description settles is left out, such as a test for another kind than the column's. A screen that's one equality, set, number range, text bound or nonempty prefix can search an ordinary index, given the default collation.
 
 SQLite reports an error if the table lacks a column that the clause uses, unless the name means something else in your statement, as `rowid`, `oid`, `_rowid_` or an alias does.
 
 **A clause may have 24 levels of groups,** and beyond that `where_clause` fails with `NestedTooDeeply`. That leaves room to use it in a subquery. Levels are counted in what's left of the screen, where a join, a merge or a default can add some to your condition's. A group of more than 20 parts is divided into inner groups, which count too, so 5,000 alternatives take three levels.
+
+### Columns that hold only the start of a text
+Give such a column a width, by `describe_narrow` in place of `describe`:
+
+```stet
+import lib/backfilter { Column, Mapping, Table, field, rewrite, where_clause }
+
+fn main() {
+  var mapping = Mapping {}
+  mapping.rename("town", to: "city")
+
+  var table = Table()
+  table.describe_narrow("town", Column { name: "town", kind: :text, is_nullable: true }, width: 5)
+
+  clause = where_clause(rewrite(field("city").equals(:text("Wolverhampton")), mapping), table)
+
+  // `town` COLLATE BINARY = 'Wolve'
+  Console.print(clause.sql)
+  // [] false
+  Console.print("{clause.fields_without_column} {clause.is_exact}")
+}
+```
+
+The column holds the field's first `width` Unicode code points, or all of a shorter text. The whole text has no NUL either. That clause also fetches Wolverton, so **give `plan.select` the whole texts,** and not what the column holds.
+
+`describe_narrow` fails with `InvalidWidth` if the width is below 1 or the column isn't `:text`, and with `InvalidColumnName` as `describe` does. The field then keeps any column that it had. Describing it again replaces or removes its width. `table.widths` lists them, beside `table.columns`.
+
+A text that's shorter than the width is tested as usual. One that fills the column may go on, so it passes each test that its whole text could. With a width of 5, a row that holds "Wolve" gives these:
+
+| Test | Is it fetched? |
+|-|-|
+| `equals`, `one_of`, `starts_with` or `sorts_from`, with "Wolverhampton" | Yes, since the wanted text is cut to "Wolve". These can still search an index |
+| `sorts_before("Wolverhampton")` | Yes, but not for `sorts_before("Wolve")` |
+| `ends_with` or `contains`, with any text that has no NUL | Yes, as is every row that fills the column |
+| The negation of `equals` "Wolverhampton", or even of `equals` "Wolve" | Yes |
+| The negation of `starts_with("Wol")` or `contains("olv")` | No, since the start settles it |
 
 ## What's slow
 - **A clause with tens of thousands of alternatives.** SQLite's time to prepare one grows with the square of their number: about 0.2 s for 5,000 ranges, and 5 s for 30,000. A set on a field that's only renamed is one test, and 100,000 values take 0.2 s.
@@ -136,14 +172,15 @@ So do these:
 - **No hang or crash.** `rewrite`, `simplify`, `matches`, `convert` and `select` always end, and only panic if they run out of stack or memory.
 - **Builders.** Each test in the table of conditions names just its own field, and matches just the values that its name says, up to the ends of Int. Each source in the table of mappings has the value given there, and `join` does for any number of parts. `define`, `rename` and `keep` set the fields that they name, and no other.
 
-A clause is written in two steps: the screen is cut down to a condition on the table's columns, and that's spelled out in SQL. These are proved of that condition, for every record that fits the description:
-- It passes just the records that the screen could pass, however the tests of fields without a column came out. If there are none, those are the screen's own.
+A clause is written in two steps: the screen is cut down to a condition on what the table's columns hold, and that's spelled out in SQL. These are proved of that condition, for every record that fits the description, with its texts cut to their columns' widths:
+- It passes the records that the screen could pass, however the tests of fields without a column came out. If there are none, those are the screen's own. It passes no other, unless the screen tests a text that fills its column's width.
+- A record whose texts are all shorter than their columns' widths passes just as it would without the widths.
 - It never excludes a record that would match after conversion. If the answer `is_exact`, every record that it passes and that can be converted is a match.
 
 And these of the rest:
-- **The answer** lists just the screen's fields that have no column, and `is_exact` just when there are none and no remainder.
+- **The answer** lists just the screen's fields that have no column, and `is_exact` just when there are none, none of its fields has a width, and there's no remainder.
 - **Quoting.** By SQLite's rule for quotes, a quoted text or column name is one token, which reads back as that text.
-- **Describing** sets that field's column and no other. It fails just for a name that's empty or has NUL, and then names the field and changes nothing.
+- **Describing** sets that field's column and its width or lack of one, and no other field's. It fails just for a name that's empty or has NUL, or a width that's below 1 or isn't for text, and then names the field and changes nothing.
 
 The proofs stop here:
 - They cover calls that return or fail. Nesting that's deep enough to exhaust the stack panics, and so does a `join` of no parts. The builders, `where_clause` and printing aren't proved to have no other panic. Nothing is proved about time or memory.
@@ -151,10 +188,10 @@ The proofs stop here:
 - They judge a screen by `matches`. If you translate it for your own store, that translation isn't covered.
 - They don't say that a clause's SQL means the same as its condition, or that every text in it is quoted.
 
-These are only tested: how short the screen and the remainder are, how tight the screen is on joined text, when a condition on joined text leaves no remainder, the limit that `max_splits` sets, and printing. So are the rows that SQLite selects, its use of indexes, what's left out of a clause, when one is refused as too deep, and that the listed fields are sorted, each once.
+These are only tested: how short the screen and the remainder are, how tight the screen is on joined text, when a condition on joined text leaves no remainder, the limit that `max_splits` sets, and printing. So are the rows that SQLite selects, how few it fetches in vain when a text fills its column, its use of indexes, what's left out of a clause, when one is refused as too deep, and that the listed fields are sorted, each once.
 
 The proofs go by the package's own definitions of matching and converting. To check those, tests/modeled.tests compares the package with a plain model that shares none of its logic. It draws every builder, every kind of value, numbers up to the ends of Int, and records that can't be converted.
 
 tests/growing.tests limits the work on deeply nested conditions. test/large.stet runs conditions of 100,000 values and prints their times, each under a second when last measured. It fails if one takes over 30 seconds.
 
-The other scripts in test/ have SQLite run clauses, through Python's `sqlite3` module: small examples, wide and deep ones, and 6,000 drawn searches that are compared with the model. `stet test --scripts` runs them.
+The other scripts in test/ have SQLite run clauses, through Python's `sqlite3` module: small examples, wide and deep ones, and 12,000 drawn searches that are compared with the model, half of them on tables drawn with widths. `stet test --scripts` runs them.
