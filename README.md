@@ -172,23 +172,23 @@ So do these:
 - **No hang or crash.** `rewrite`, `simplify`, `matches`, `convert` and `select` always end, and only panic if they run out of stack or memory.
 - **Builders.** Each test in the table of conditions names just its own field, and matches just the values that its name says, up to the ends of Int. Each source in the table of mappings has the value given there, and `join` does for any number of parts. `define`, `rename` and `keep` set the fields that they name, and no other.
 
-A clause is written in two steps: the screen is cut down to a condition on what the table's columns hold, and that's spelled out in SQL. These are proved of that condition, for every record that fits the description, with its texts cut to their columns' widths:
-- It passes the records that the screen could pass, however the tests of fields without a column came out. If there are none, those are the screen's own. It passes no other, unless the screen tests a text that fills its column's width.
-- A record whose texts are all shorter than their columns' widths passes just as it would without the widths.
-- It never excludes a record that would match after conversion. If the answer `is_exact`, every record that it passes and that can be converted is a match.
+A clause is written in two steps: the screen is cut down to a condition on what the table's columns hold, and that's spelled out in SQL. **The first step is proved. That the SQL selects the same rows as that condition is only tested.** These hold of the condition, for every row that fits your description:
+- It never excludes a row whose whole record would match after conversion.
+- If the answer `is_exact`, every row that it passes and that can be converted is a match.
+- It passes the same rows as the screen, taking each test of a field without a column whichever way helps the row to pass. The exception is a row in which a tested text fills its column's width, which may be fetched in vain.
+- A row whose texts are all shorter than their columns' widths passes just as it would without the widths.
 
-And these of the rest:
-- **The answer** lists just the screen's fields that have no column, and `is_exact` just when there are none, none of its fields has a width, and there's no remainder.
-- **Quoting.** By SQLite's rule for quotes, a quoted text or column name is one token, which reads back as that text.
-- **Describing** sets that field's column and its width or lack of one, and no other field's. It fails just for a name that's empty or has NUL, or a width that's below 1 or isn't for text, and then names the field and changes nothing.
+These are proved too:
+- **The answer** lists just the screen's fields that have no column. It `is_exact` just when every field of the screen has a column with no width, and there's no remainder.
+- **Quoting.** By SQLite's rule for quotes, a quoted text or column name is one token, which reads back as that text. That a clause quotes every text and name is only tested.
+- **Describing** sets that field's column, sets or removes its width, and changes no other field. It fails just for a name that's empty or has NUL, or a width that's below 1 or isn't for text, and then names the field and changes nothing.
 
 The proofs stop here:
 - They cover calls that return or fail. Nesting that's deep enough to exhaust the stack panics, and so does a `join` of no parts. The builders, `where_clause` and printing aren't proved to have no other panic. Nothing is proved about time or memory.
 - They don't say whether a record that can't be converted passes the screen, or which error is reported if it has several.
 - They judge a screen by `matches`. If you translate it for your own store, that translation isn't covered.
-- They don't say that a clause's SQL means the same as its condition, or that every text in it is quoted.
 
-These are only tested: how short the screen and the remainder are, how tight the screen is on joined text, when a condition on joined text leaves no remainder, the limit that `max_splits` sets, and printing. So are the rows that SQLite selects, how few it fetches in vain when a text fills its column, its use of indexes, what's left out of a clause, when one is refused as too deep, and that the listed fields are sorted, each once.
+These are only tested: how short the screen and the remainder are, how tight the screen is on joined text, when a condition on joined text leaves no remainder, the limit that `max_splits` sets, and printing. So are how few rows SQLite fetches in vain when a text fills its column, its use of indexes, what's left out of a clause, when one is refused as too deep, and that the listed fields are sorted, each once.
 
 The proofs go by the package's own definitions of matching and converting. To check those, tests/modeled.tests compares the package with a plain model that shares none of its logic. It draws every builder, every kind of value, numbers up to the ends of Int, and records that can't be converted.
 
