@@ -28,6 +28,8 @@ pub fn Database.index(edit self, column: Str) {
   @setup.push("CREATE INDEX by_{@setup.size} ON t ({column})")
 }
 
+pub fn Database.execute(edit self, take statement: Text) { @setup.push(statement) }
+
 // Returns the positions of the rows that each clause selects, from 0.
 pub fn Database.select_each(self, clauses: [Text]) -> List<List<Int>> {
   answers = @run(clauses.map(sql => "SELECT rowid - 1 FROM t WHERE {sql}"))

@@ -1,0 +1,70 @@
+// Has SQLite run clauses on tables that have compound indexes and statistics.
+
+import backfilter {
+  Column, Condition, Kind, Mapping, Table, Value, field, rewrite, stored, where_clause,
+}
+import /tests/support/database { Database, Row, check }
+
+const id = field("id")
+
+fn main() {
+  numbers = List.filled_by(10, at => some(Value.whole(at + 1)))
+  keyed = parcels("INTEGER PRIMARY KEY", numbers, "town, state", first: "held", last: "new")
+  expect_open_in_york(keyed, :whole, id.at_most(5), 0)
+
+  descending = "town, state, no DESC"
+  expect_open_in_york(parcels("INTEGER", numbers, descending), :whole, id.at_least(5), 9)
+
+  texts = List.filled_by(10, at => some(Value.text((at + 1).zero_pad(2))))
+  expect_open_in_york(parcels("TEXT", texts, descending), :text, id.sorts_from("05"), 9)
+
+  var but_first = copy numbers
+  but_first[0] = none
+  unnumbered = parcels("INTEGER", but_first, descending)
+  expect_open_in_york(unnumbered, :whole, id.is_present(), 9, is_nullable: true)
+}
+
+// Just the first and last of the ten rows are in York, with those states.
+fn parcels(
+  storage: Str,
+  ids: [Value?],
+  index: Str,
+  first: Str = "new",
+  last: Str = "held",
+) -> Database {
+  var rows: List<Row> = [[ids[0], :text("York"), :text(first)]]
+  for at in 1..9 { rows.push([ids[at], :text("T{at + 1}"), :text("new")]) }
+  rows.push([ids[9], :text("York"), :text(last)])
+
+  var database = Database("no {storage}, town TEXT, state TEXT", rows)
+  database.index(index)
+  database.execute("ANALYZE")
+  database
+}
+
+fn expect_open_in_york(
+  database: Database,
+  kind: Kind,
+  bound: Condition,
+  row: Int,
+  is_nullable: Bool = false,
+) {
+  var mapping = Mapping {}, table = Table()
+  mapping.rename("no", to: "id")
+  mapping.rename("town", to: "city")
+  mapping.define("status", stored("state").merge([:text("new"), :text("held")], :text("open")))
+  table.describe("no", Column { name: "no", kind, is_nullable })
+  for name in ["town", "state"] {
+    table.describe(name, Column { name, kind: :text, is_nullable: false })
+  }
+
+  (in_york, is_open) = (field("city").equals(:text("York")), field("status").equals(:text("open")))
+  clause = where_clause(rewrite(:all_of([in_york, is_open, bound]), mapping), table)
+  database.expect_rows(clause.sql, [row])
+  database.expect_index_search(clause.sql)
+  check(clause.is_exact, "{bound} should decide alone")
+
+  // The set may be in the caller's own part of the statement.
+  alone = where_clause(rewrite(bound, mapping), table)
+  database.expect_rows("{alone.sql} AND town = 'York' AND state IN ('open', 'new', 'held')", [row])
+}
