@@ -1,9 +1,9 @@
 // Has SQLite run wide and deep clauses, and prints how long the wide ones took.
 
 import backfilter {
-  Column, Condition, Mapping, NestedTooDeeply, Record, Table, Value, field, rewrite, where_clause,
+  Column, Condition, Mapping, NestedTooDeeply, Table, Value, field, rewrite, where_clause,
 }
-import /tests/support/database { Database, Row, check }
+import /tests/support/database { Database, Row, check, record_of }
 import /tests/support/parcels { clause_for, narrow_table, parcel_table, sql_for }
 
 // The slowest case takes a few seconds, and took many minutes when the planner saw all of it.
@@ -157,13 +157,4 @@ fn deciding_rows(levels: Int, tests_per_level: Int) -> List<Row> {
   }
 
   rows
-}
-
-fn record_of(names: [Text], row: Row) -> Record {
-  var record = Record()
-  for at, cell in row {
-    if cell is some(value) { record[names[at]] = value }
-  }
-
-  record
 }

@@ -1,6 +1,6 @@
 // Runs clauses on a real SQLite table named t, which is built afresh for each call.
 
-import backfilter { Value }
+import backfilter { Record, Value }
 import codec
 import exec
 import json { Json }
@@ -8,6 +8,15 @@ import json { Json }
 pub type Row = List<Value?>
 pub type Database { setup: List<Text> }
 pub data SqliteError { message: Text }
+
+pub fn record_of(names: [Text], row: Row) -> Record {
+  var record = Record()
+  for at, cell in row {
+    if cell is some(value) { record[names[at]] = value }
+  }
+
+  record
+}
 
 pub fn Database.new(columns: Str, rows: [Row]) -> Database {
   tuples = rows.map(row => "({row.map(cell => cell_sql(cell)).join(", ")})")
