@@ -13,7 +13,8 @@
 7. When the answer says that the clause alone decides, every selected row that can be converted is a match.
 8. No wanted text or column name can change what the statement does.
 9. A row whose texts are all shorter than their columns' widths is selected just as it would be without the widths.
-10. A table with no widths gets the same answers as it did before there were widths.
+10. A table with no widths gets the same answers as it did before there were widths, though a clause's text may differ.
+11. A clause selects the same rows of my table whatever indexes it has, before and after ANALYZE.
 
 ## Other rules
 - Simplifying reorders a group: tests of one field come first, sorted by name, and then nested groups.

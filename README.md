@@ -108,6 +108,8 @@ fn fetch(_statement: Str) -> List<Record> {
 
 If every field has a column with no width, the clause selects just the rows that the screen passes. Each test of a field without a column comes out whichever way helps the row to pass. What the description settles is left out, such as a test for another kind than the column's. A screen that's one equality, set, number range, text bound or nonempty prefix can search an ordinary index, given the default collation.
 
+A clause selects the same rows whatever indexes the table has, before and after `ANALYZE`. For that it makes a test twice if it's `IS NOT NULL` or a range with one end, since SQLite 3.40.1 can skip such a test where its column follows a set's in an index. **A bound that you append yourself can still be skipped,** so repeat it too, as in `AND no <= 5 AND (no <= 5) IS 1`.
+
 SQLite reports an error if the table lacks a column that the clause uses, unless the name means something else in your statement, as `rowid`, `oid`, `_rowid_` or an alias does.
 
 **A clause may have 24 levels of groups,** and beyond that `where_clause` fails with `NestedTooDeeply`. That leaves room to use it in a subquery. Levels are counted in what's left of the screen, where a join, a merge or a default can add some to your condition's. A group of more than 20 parts is divided into inner groups, which count too, so 5,000 alternatives take three levels.

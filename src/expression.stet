@@ -35,6 +35,11 @@ pub fn Expression.or_else(self, test: Str) -> Expression {
   Expression { ..self, sql: "({@sql} OR {test})" }
 }
 
+// Makes a test again on each row that an index finds for it. It still counts as one.
+pub fn Expression.rechecked(self) -> Expression {
+  Expression { ..self, sql: "({@sql} AND {@hidden_from_planner().sql})" }
+}
+
 pub fn disjunction(take parts: List<Expression>) -> Expression fails NestedTooDeeply {
   if parts.is_empty() { return Expression("0") }
   bracketed(bundled(parts, " OR "), " OR ")

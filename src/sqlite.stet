@@ -20,9 +20,23 @@ pub fn translate(filter: Filter, table: Table) -> Expression fails NestedTooDeep
 }
 
 fn atom_expression(atom: Atom, column: Column) -> Expression {
-  if not atom.is_negated { return Expression(comparison(column, atom.test)) }
+  plain = Expression(comparison(column, atom.test))
+  if not atom.is_negated {
+    return if has_one_end(atom.test) { plain.rechecked() } else { plain }
+  }
+
   if atom.test is :present { return Expression("{identifier(column.name)} IS NULL") }
-  Expression(comparison(column, atom.test)).negated()
+  plain.negated()
+}
+
+// When SQLite 3.40.1 steps through an index to the next value of a set, it can skip the test of a
+// later column's range, if that has only one end. It takes IS NOT NULL for such a range too.
+fn has_one_end(test: Test) -> Bool {
+  match test {
+    :present | :sorts_from(_) | :sorts_before(_) => true
+    :between(low, high) => low == Int.min_value() or high == Int.max_value()
+    :one_of(_) | :starts_with(_) | :ends_with(_) | :contains(_) => false
+  }
 }
 
 fn column_of(field: Str, table: Table) -> Column {
