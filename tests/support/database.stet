@@ -20,7 +20,8 @@ pub fn record_of(names: [Text], row: Row) -> Record {
 
 pub fn Database.new(columns: Str, rows: [Row]) -> Database {
   tuples = rows.map(row => "({row.map(cell => cell_sql(cell)).join(", ")})")
-  Database { setup: ["CREATE TABLE t ({columns})", "INSERT INTO t VALUES {tuples.join(", ")}"] }
+  inserts = tuples.map(tuple => "INSERT INTO t VALUES {tuple}")
+  Database { setup: ["CREATE TABLE t ({columns})"] + inserts }
 }
 
 // A text is written in hex, so that the rows can't share a mistake with the package's quoting.
@@ -50,6 +51,15 @@ pub fn Database.expect_rows(self, sql: Str, expected: [Int]) {
   check(found == expected, "selected {found}, and not {expected}: {sql.first_bytes(500)}")
 }
 
+// Each clause has to give its count within that much of SQLite's time.
+pub fn Database.expect_counts(self, cases: [(Text, Int)], seconds: Int) {
+  answers = @run(cases.map(((sql, _)) => "SELECT count(*) FROM t WHERE {sql}"), seconds)
+  for at, (sql, expected) in cases {
+    found = answers[at][0]
+    check(found == "{expected}", "counted {found}, and not {expected}: {sql.first_bytes(500)}")
+  }
+}
+
 pub fn Database.expect_error(self, sql: Str, expected: Str) {
   _ = @select_each([sql]) catch SqliteError { message } {
     return check(message == expected, "got {message}, and not {expected}: {sql}")
@@ -70,13 +80,16 @@ pub fn check(is_true: Bool, complaint: Str) {
   panic("a check failed")
 }
 
+data Statement { sql: Text, seconds: Int? = none }
 data Answer { rows: List<Text>, error: Text? = none }
 
+Statement is Json
 Answer is Json
 
 // Returns the last column of each query's rows.
-fn Database.run(self, queries: [Text]) -> List<List<Text>> {
-  input = json.encode(@setup + queries)
+fn Database.run(self, queries: [Text], seconds: Int? = none) -> List<List<Text>> {
+  setup = @setup.map(sql => Statement { sql })
+  input = json.encode(setup + queries.map(sql => Statement { sql, seconds }))
   options = exec.Start { input_permit: exec.any_input() }
   output = exec.output("tests/support/run_sql.py", options, input: input.bytes)
   answers = json.decode<List<Answer>>(output)

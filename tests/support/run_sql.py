@@ -2,17 +2,27 @@
 """Runs a JSON list of statements on a new database in memory, for database.stet."""
 
 import json
+import math
 import sqlite3
 import sys
+import time
 
 database = sqlite3.connect(":memory:", isolation_level=None)
 
 
-def answer(statement):
+def answer(sql, seconds=None):
+    # This counts CPU time, so that a busy machine doesn't fail a test.
+    deadline = time.process_time() + (math.inf if seconds is None else seconds)
+
+    def is_late():
+        return time.process_time() > deadline
+
+    database.set_progress_handler(is_late, 100_000)
     try:
-        return {"rows": [str(row[-1]) for row in database.execute(statement)]}
+        result = {"rows": [str(row[-1]) for row in database.execute(sql)]}
     except sqlite3.Error as error:
-        return {"rows": [], "error": str(error)}
+        result = {"rows": [], "error": str(error)}
+    return {"rows": [], "error": f"over {seconds} s: {sql[:200]}"} if is_late() else result
 
 
-print(json.dumps([answer(statement) for statement in json.load(sys.stdin.buffer)]))
+print(json.dumps([answer(**statement) for statement in json.load(sys.stdin.buffer)]))
