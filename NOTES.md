@@ -1,7 +1,7 @@
 # Notes
 
 ## Open questions
-- **Should a wanted text be cut even where that would lose a match?** The ticket on widths says to cut each one. But with a width of 5, "isn't Wolverhampton" would then drop Wolverton, and "ends with ton" would find neither. Rule 6 comes first, so for such tests the clause keeps each row whose whole text could match.
+None.
 
 ## Rules that must always hold
 1. The screen never excludes a record that would match once it's converted.
@@ -28,6 +28,7 @@
 - A bad column name is refused when it's described, whether or not a screen uses it, and the field keeps any column that it had.
 - `rowid`, `oid` and `_rowid_` are accepted as column names, though SQLite reads the row id if the table has no such column.
 - A width is refused if it's below 1, or is for a number or a flag. The field then keeps any column and width that it had.
+- Losing no match comes first, so a row that fills its column is fetched whenever its whole text could match.
 - A stored text that's exactly as long as its column's width may have been cut, and the clause treats it so.
 - If the screen names a field whose column has a width, the clause doesn't decide alone, even if the width makes no difference to that test.
 - A field without a column is listed even if its only tests are in an alternative that the description rules out.

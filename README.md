@@ -150,6 +150,8 @@ A text that's shorter than the width is tested as usual. One that fills the colu
 | The negation of `equals` "Wolverhampton", or even of `equals` "Wolve" | Yes |
 | The negation of `starts_with("Wol")` or `contains("olv")` | No, since the start settles it |
 
+Wanted texts that the column can't tell apart give the same test, and the clause has it just once. So thousands of them cost SQLite what one does.
+
 ## What's slow
 - **A clause with tens of thousands of alternatives.** SQLite's time to prepare one grows with the square of their number: about 0.2 s for 5,000 ranges, and 5 s for 30,000. A set on a field that's only renamed is one test, and 100,000 values take 0.2 s.
 - **A large "and" in a clause.** SQLite can only search an index for its smallest parts, up to the one that makes 16 tests. The rest are hidden from its planner by `IS 1`, since it would take minutes over them, or fail.

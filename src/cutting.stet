@@ -10,6 +10,7 @@ pub spec fn compares_alike_when_cut(text: Str, wanted: Str, width: Width) -> Boo
     start == text
       and text.starts_with(cut_wanted) == text.starts_with(wanted)
       and (text >= cut_wanted) == (text >= wanted)
+      and (wanted.char_count() < width or not (text.contains(wanted) or text.ends_with(wanted)))
   } else {
     (start.starts_with(cut_wanted) or not text.starts_with(wanted))
       and (start >= cut_wanted or text < wanted)
@@ -20,13 +21,40 @@ pub proof fn cutting_keeps_comparisons(text: Str, wanted: Str, width: Width) {
   claim compares_alike_when_cut(text, wanted, width)
 
   if text.char_count() < width { a_short_text_compares_alike(text, wanted, width) }
+  if text.contains(wanted) or text.ends_with(wanted) { a_part_has_no_more_chars(wanted, text) }
   if text.starts_with(wanted) { cutting_keeps_prefixes(text, wanted, width) }
   if text >= wanted { cutting_keeps_order(text, wanted, width) }
+}
+
+// `next` can stand in for `bound`, as an upper bound on the text's start.
+pub spec fn is_bounded_alike(text: Str, bound: Str, next: Str, width: Width) -> Bool {
+  if text < bound {
+    text.first_chars(width) < next
+  } else {
+    text.char_count() >= width or text >= next
+  }
+}
+
+pub proof fn long_bounds_compare_alike(text: Str, bound: Str, next: Str, width: Width) {
+  require bound.char_count() > width and next.bytes == bound.first_chars(width).bytes + [1]
+  claim is_bounded_alike(text, bound, next, width)
+
+  if text < bound { cutting_keeps_order(bound, text, width) }
+  cutting_keeps_comparisons(text, bound, width)
 }
 
 proof fn a_longer_text_has_more_chars(start: Str, text: Str) {
   require text.starts_with(start)
   claim start == text or start.char_count() < text.char_count()
+}
+
+proof fn a_part_has_no_more_chars(part: Str, text: Str) {
+  require text.contains(part) or text.ends_with(part)
+  claim part.char_count() <= text.char_count()
+
+  if text.bytes.find_bytes(part) is some(at) {
+    prove text.bytes == text.bytes[..at] + part + text.bytes[at + part.size..]
+  }
 }
 
 proof fn a_short_text_is_kept(text: Str, width: Width) {

@@ -3,13 +3,17 @@
 import ./atom { Atom, allows, atom_holds }
 import ./columns { Table, Width, fills, held }
 import ./condition { Condition, holds, mentions }
-import ./cutting { compares_alike_when_cut, cutting_keeps_comparisons }
+import ./cutting {
+  compares_alike_when_cut, cutting_keeps_comparisons, is_bounded_alike, long_bounds_compare_alike,
+}
+import ./order { value_key }
 import ./value { Record, Test, Value }
 
 // A condition on what the columns hold.
 pub type Filter =
   | atom(Atom)
-  // This also passes a text that fills its column, since the rest of that text is unknown.
+  // These two pass a text that fills its column, since the rest of that text is unknown.
+  | full(Text, Width)
   | atom_or_full(Atom, Width)
   | all_of(List<Filter>)
   | any_of(List<Filter>)
@@ -18,6 +22,7 @@ pub type Filter =
 pub spec fn selects(filter: Filter, table: Table, record: Record) -> Bool {
   match filter {
     :atom(atom) => allows(atom, cell(atom.field, table, record))
+    :full(field, width) => fills(cell(field, table, record), width)
     :atom_or_full(atom, width) =>
       allows(atom, cell(atom.field, table, record)) or fills(cell(atom.field, table, record), width)
     :all_of(parts) => every part in parts { selects(part, table, record) }
@@ -106,17 +111,27 @@ fn cut(atom: Atom, width: Width) -> Filter {
     cutting_keeps_comparisons(text, wanted, width)
   }
 
+  // Wanted texts that the column can't tell apart give the same test, so a clause has it just once.
   test: Test = match (atom.test, atom.is_negated) {
-    (:one_of(values), false) => :one_of(Set.of(values.map(value => start_of(value, width))))
+    (:one_of(values), false) => in_order(values.map(value => start_of(value, width)))
     (:starts_with(prefix), false) => :starts_with(prefix.first_chars(width))
     (:sorts_from(bound), false) => :sorts_from(bound.first_chars(width))
     (:sorts_before(bound), true) => :sorts_before(bound.first_chars(width))
 
     // A row that holds the start of an unwanted text may go on differently.
-    (:one_of(values), true) => :one_of(values.filter(value => is_short(value, width)))
-    (:starts_with(prefix), true) if prefix.char_count() > width => Test.impossible()
+    (:one_of(values), true) => in_order(values.keys().filter(value => is_short(value, width)))
+    (:starts_with(text) | :contains(text), true) if text.char_count() > width => Test.impossible()
+    (:ends_with(suffix), true) if suffix.char_count() >= width => Test.impossible()
+
+    // A row that holds a long bound's start may sort before it.
+    (:sorts_before(bound), false) if bound.char_count() > width =>
+      :sorts_before(after_start(bound, width))
+    (:sorts_from(bound), true) if bound.char_count() > width =>
+      :sorts_from(after_start(bound, width))
 
     // What was cut off could decide these.
+    (:ends_with(text) | :contains(text), false) if text.char_count() >= width =>
+      return :full(atom.field, width)
     (:ends_with(_), _) | (:contains(_), false) => return :atom_or_full(atom, width)
 
     // Whenever a text passes one of the others, so does its start.
@@ -125,6 +140,23 @@ fn cut(atom: Atom, width: Width) -> Filter {
 
   if atom.is_negated and test == Test.impossible() { return :all_of([]) }
   :atom(Atom { ..atom, test })
+}
+
+fn in_order(values: [Value]) -> Test {
+  :one_of(Set.of(values.sorted_by(value => value_key(value))))
+}
+
+// Returns the first text without NUL that sorts after the bound's start.
+fn after_start(bound: Str, width: Width) -> Text {
+  proved require bound.char_count() > width
+  claim every text: Text { is_bounded_alike(text, bound, result, width) }
+
+  next = bound.first_chars(width) + "\x01"
+  prove every text: Text { is_bounded_alike(text, bound, next, width) } by {
+    long_bounds_compare_alike(text, bound, next, width)
+  }
+
+  next
 }
 
 fn start_of(value: Value, width: Width) -> Value {

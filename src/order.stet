@@ -85,7 +85,7 @@ fn compare_sets(a: Set<Value>, b: Set<Value>) -> Int {
   0
 }
 
-fn value_key(value: Value) -> (Int, Int, Str) {
+pub fn value_key(value: Value) -> (Int, Int, Str) {
   match value {
     :whole(number) => (0, number, "")
     :text(text) => (1, 0, text)

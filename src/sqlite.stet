@@ -1,7 +1,7 @@
 // Writes a filter in SQLite's language.
 
 import ./atom { Atom }
-import ./columns { Column, Table }
+import ./columns { Column, Table, Width }
 import ./expression { Expression, NestedTooDeeply, conjunction, disjunction }
 import ./filter { Filter }
 import ./quoting { identifier, text_literal }
@@ -10,9 +10,10 @@ import ./value { Test, Value }
 pub fn translate(filter: Filter, table: Table) -> Expression fails NestedTooDeeply {
   match filter {
     :atom(atom) => atom_expression(atom, column_of(atom.field, table))
+    :full(field, width) => Expression(is_full(column_of(field, table), width))
     :atom_or_full(atom, width) => {
       column = column_of(atom.field, table)
-      atom_expression(atom, column).or_else("length({identifier(column.name)}) >= {width}")
+      atom_expression(atom, column).or_else(is_full(column, width))
     }
     :all_of(parts) => conjunction(parts.map(part => translate(part, table)))
     :any_of(parts) => disjunction(parts.map(part => translate(part, table)))
@@ -38,6 +39,8 @@ fn has_one_end(test: Test) -> Bool {
     :one_of(_) | :starts_with(_) | :ends_with(_) | :contains(_) => false
   }
 }
+
+fn is_full(column: Column, width: Width) -> Text { "length({identifier(column.name)}) >= {width}" }
 
 fn column_of(field: Str, table: Table) -> Column {
   table.columns.get(field) else panic("settle leaves no field without a column")
