@@ -4,6 +4,7 @@
 import backfilter {
   Clause, Column, Condition, Kind, Plan, Record, Table, Test, Value, rewrite, where_clause,
 }
+import tasks
 import /tests/support/database { Database, check }
 import /tests/support/drawing { Drawer }
 import /tests/support/model { Query, Shape }
@@ -33,7 +34,7 @@ const usual_kinds: List<(Text, Kind)> = [("number", :whole), ("text", :text), ("
 
 fn main() {
   count = if Env.args() is [given] { given.to_int() else panic("give a number") } else { 150 }
-  for has_widths in [false, true] { compare(count, has_widths) }
+  tasks.all(() => compare(count, has_widths: false), () => compare(count, has_widths: true))
 }
 
 fn compare(count: Int, has_widths: Bool) {
@@ -44,7 +45,7 @@ fn compare(count: Int, has_widths: Bool) {
     pieces: List<Text> = ["a", " ", chooser.pick(awkward_pieces), chooser.pick(awkward_pieces)]
     var drawer = Drawer(u32(seed), pieces)
     store = draw_store(edit drawer, has_widths)
-    searches = List.filled_by(40, _ => draw_search(edit drawer, store))
+    searches = List.filled_by(44, at => draw_search(edit drawer, store, is_large_set: at >= 40))
     for at, rows in store.database.select_each(searches.map(search => search.clause.sql)) {
       for row, record in store.records {
         outcomes.increment(judge(searches[at], store.table, record, rows.has(row)))
@@ -123,7 +124,7 @@ fn storable(text: Str) -> Text { text.replace("\0", "\x01") }
 
 type Search { shape: Shape, query: Query, plan: Plan, clause: Clause }
 
-fn draw_search(edit drawer: Drawer, store: Store) -> Search {
+fn draw_search(edit drawer: Drawer, store: Store, is_large_set: Bool) -> Search {
   shape = drawer.shape()
   var samples = List<Record>()
   for record in store.records {
@@ -131,7 +132,9 @@ fn draw_search(edit drawer: Drawer, store: Store) -> Search {
   }
 
   var query = drawer.query(samples, depth: drawer.pick([0, 2, 3]))
-  if drawer.one_in(8) {
+  if is_large_set {
+    query = drawer.large_set(samples)
+  } else if drawer.one_in(8) {
     query = :any_of(
       List.filled_by(60, _ => Query.all_of(List.filled_by(4, _ => drawer.query(samples, depth: 0))))
     )

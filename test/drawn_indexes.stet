@@ -71,7 +71,12 @@ fn value_for(kind: Kind, number: Int) -> Value {
 fn draw_search(edit drawer: Drawer, table: Table) -> Condition {
   (a, b) = (draw_set(edit drawer, table.columns["a"]), draw_set(edit drawer, table.columns["b"]))
   last = draw_test(edit drawer, table.columns[drawer.pick(["c", "c", "id"])])
-  other = draw_test(edit drawer, table.columns[drawer.pick(names)])
+  other = if drawer.one_in(10) {
+    draw_listing(edit drawer, table)
+  } else {
+    draw_test(edit drawer, table.columns[drawer.pick(names)])
+  }
+
   drawer.pick([
     Condition.all_of([a, b, last]),
     :all_of([a, b, last, other]),
@@ -80,7 +85,21 @@ fn draw_search(edit drawer: Drawer, table: Table) -> Condition {
     :all_of([a, b, :any_of([last, other])]),
     :all_of([last, :any_of([:all_of([a, b]), other])]),
     :any_of([:all_of([a, b, last]), other]),
+    :all_of([last, other]),
+    :negated(other),
   ])
+}
+
+// Lists the values of several columns in many rows, as a large set on a joined field does.
+fn draw_listing(edit drawer: Drawer, table: Table) -> Condition {
+  listed = names.filter(_ => not drawer.one_in(4))
+  :any_of(List.filled_by(drawer.pick([30, 200]), at => {
+    record = record_of(names, draw_row(edit drawer, table, at))
+    Condition.all_of(listed.map(name => match record.get(name) {
+      some(value) => field(name).equals(value)
+      none => field(name).is_missing()
+    }))
+  }))
 }
 
 fn draw_set(edit drawer: Drawer, column: Column) -> Condition {

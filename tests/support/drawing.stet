@@ -114,6 +114,23 @@ pub fn Drawer.query(edit self, samples: [Record], depth: Int = 3) -> Query {
   if @one_in(2) { :all_of(parts) } else { :any_of(parts) }
 }
 
+// Wants many of the samples, and others that are nearly the same, by one text or by several fields.
+pub fn Drawer.large_set(edit self, samples: [Record]) -> Query {
+  texts = samples.filter_map(sample => sample.get("text0")).filter(_ => @one_in(2))
+  kinds = Kind.all.filter(_ => not @one_in(4))
+  set: Query = if @one_in(2) {
+    :ask("text0", :one_of(texts + List.filled_by(30, _ => Value.text(@text() + @text()))))
+  } else {
+    :any_of(List.filled_by(40, _ => Query.all_of(kinds.map(kind => {
+      name = "{kind.name}0"
+      found = @pick(samples.map(sample => sample.get(name)) + [some(@value(kind))])
+      Query.ask(name, if found is some(value) { :equals(value) } else { :is_missing })
+    }))))
+  }
+
+  if @one_in(2) { :negated(set) } else { set }
+}
+
 fn Drawer.question(edit self, seen: [Value]) -> Question {
   value = if @one_in(10) { @value(@pick(Kind.all)) } else { @pick(seen) }
   match (@rng.below(10), value) {
