@@ -23,6 +23,7 @@ None.
 - Defining a field again replaces its source. A source always reads the old record, and never another new field.
 - A record that can't be converted is no match. The screen or a clause may exclude it, and then nothing reports it.
 - A negation matches a record that lacks the field, and so in a clause it matches NULL.
+- Up to 20 alternatives in a group are written as they are. Beyond that, those that only test for values are gathered into lookups, unless that would make the clause too deep.
 - A large set is pushed back exactly, even where checking it costs more than converting the record.
 - A join of no parts, or nesting that exhausts the stack, is the caller's mistake, and panics.
 - A bad column name is refused when it's described, whether or not a screen uses it, and the field keeps any column that it had.

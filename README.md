@@ -114,6 +114,8 @@ SQLite reports an error if the table lacks a column that the clause uses, unless
 
 **A clause may have 24 levels of groups,** and beyond that `where_clause` fails with `NestedTooDeeply`. That leaves room to use it in a subquery. Levels are counted in what's left of the screen, where a join, a merge or a default can add some to your condition's. A group of more than 20 parts is divided into inner groups, which count too, so 5,000 alternatives take three levels.
 
+A large set on a joined field is written as one lookup, beside tests that an index can serve. If its texts share a few values of one part, as references from a few depots do, SQLite goes through the table about once at worst, whatever the indexes. For 3,000 texts and a million rows that's under a second with two parts, and under 3 s with five. So is its negation.
+
 ### Columns that hold only the start of a text
 Give such a column a width, by `describe_narrow` in place of `describe`:
 
@@ -154,8 +156,11 @@ Wanted texts that the column can't tell apart give the same test, and the clause
 
 ## What's slow
 - **A clause with tens of thousands of alternatives.** SQLite's time to prepare one grows with the square of their number: about 0.2 s for 5,000 ranges, and 5 s for 30,000. A set on a field that's only renamed is one test, and 100,000 values take 0.2 s.
+- **A large set on a rounded field, or many prefixes or ranges, in a clause.** Each stays an alternative, so SQLite may try them all on every row, or go through one depot's rows again for each. With 3,000 and a million rows, that takes minutes.
+- **A few large sets on a joined field,** for the same reason: where most texts have their own merged or recoded value in two parts at once, where each can be divided among the parts in hundreds of ways, or where the join has over 16 parts. So is a set whose texts share no part, if it matches a great many rows and no index serves it.
+  - For both of these it helps to index the column that tells the wanted values apart, or all the parts together, and to run `ANALYZE`. Describe a column as never NULL if it is, since that leaves fewer ways to divide a text. Or leave a part undescribed, and let `plan.select` decide.
 - **A large "and" in a clause.** SQLite can only search an index for its smallest parts, up to the one that makes 16 tests. The rest are hidden from its planner by `IS 1`, since it would take minutes over them, or fail.
-- **Screening by a large set on a joined or rounded field.** The screen has alternatives for each value, and `matches` tries them in turn. With 1,000 values that's about 10 µs a record, where converting and then matching takes 0.1 µs.
+- **Screening by a large set on a joined or rounded field, without SQLite.** The screen has alternatives for each value, and `matches` tries them in turn. With 1,000 values that's about 10 µs a record, where converting and then matching takes 0.1 µs.
 - **Rewriting many tests of a field against a large set or recoding.** Each may visit every value. A set of 20,000 with as many excluded prefixes takes about a second.
 - **Thousands of nested groups that turn out to be one,** as through double negations, or alternatives that a table's description rules out. They're sorted again at each level, and 4,000 take about a second.
 - **Joins that are nested a hundred deep,** which can take from a second to over 20. Give one `join` all the parts where you can.
@@ -176,7 +181,7 @@ So do these:
 - **No hang or crash.** `rewrite`, `simplify`, `matches`, `convert` and `select` always end, and only panic if they run out of stack or memory.
 - **Builders.** Each test in the table of conditions names just its own field, and matches just the values that its name says, up to the ends of Int. Each source in the table of mappings has the value given there, and `join` does for any number of parts. `define`, `rename` and `keep` set the fields that they name, and no other.
 
-A clause is written in two steps: the screen is cut down to a condition on what the table's columns hold, and that's spelled out in SQL. **The first step is proved. That the SQL selects the same rows as that condition is only tested.** These hold of the condition, for every row that fits your description:
+A clause is written in two steps: the screen is cut down to a condition on what the table's columns hold, and that's spelled out in SQL. **The first step is proved. That the SQL selects the same rows as that condition is only tested,** which includes gathering its alternatives into lookups. These hold of the condition, for every row that fits your description:
 - It never excludes a row whose whole record would match after conversion.
 - If the answer `is_exact`, every row that it passes and that can be converted is a match.
 - It passes the same rows as the screen, taking each test of a field without a column whichever way helps the row to pass. The exception is a row in which a tested text fills its column's width, which may be fetched in vain.

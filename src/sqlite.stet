@@ -3,7 +3,7 @@
 import ./atom { Atom }
 import ./columns { Column, Table, Width }
 import ./expression { Expression, NestedTooDeeply, conjunction, disjunction }
-import ./filter { Filter }
+import ./filter { Filter, Row }
 import ./quoting { identifier, text_literal }
 import ./value { Test, Value }
 
@@ -14,6 +14,10 @@ pub fn translate(filter: Filter, table: Table) -> Expression fails NestedTooDeep
     :atom_or_full(atom, width) => {
       column = column_of(atom.field, table)
       atom_expression(atom, column).or_else(is_full(column, width))
+    }
+    :listed(fields, rows, is_negated) => {
+      plain = Expression(is_listed(fields.map(field => column_of(field, table)), rows))
+      if is_negated { plain.negated() } else { plain }
     }
     :all_of(parts) => conjunction(parts.map(part => translate(part, table)))
     :any_of(parts) => disjunction(parts.map(part => translate(part, table)))
@@ -41,6 +45,13 @@ fn has_one_end(test: Test) -> Bool {
 }
 
 fn is_full(column: Column, width: Width) -> Text { "length({identifier(column.name)}) >= {width}" }
+
+// SQLite's `quote` writes a value just as `literal` does, so no two rows give the same text.
+fn is_listed(columns: [Column], rows: [Row]) -> Text {
+  quoted = columns.map(column => "quote({identifier(column.name)})")
+  texts = rows.map(row => row.map(cell => cell.map(value => literal(value)) else "NULL").join(","))
+  "{quoted.join(" || ',' || ")} IN ({texts.map(text => text_literal(text)).join(", ")})"
+}
 
 fn column_of(field: Str, table: Table) -> Column {
   table.columns.get(field) else panic("settle leaves no field without a column")
