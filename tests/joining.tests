@@ -1,4 +1,6 @@
-import backfilter { Condition, Mapping, Record, Value, field, join, rewrite, stored }
+import backfilter {
+  Column, Condition, Mapping, Record, Table, Value, field, join, rewrite, stored, where_clause,
+}
 import random
 
 const name = field("name")
@@ -120,4 +122,24 @@ test "the screen only grows in proportion to max_splits, the categories and the 
   max_splits = rng.below(100)
   plan = rewrite(searches[rng.below(searches.size)], mapping, max_splits)
   expect count_text_tests(plan.screen) <= (max_splits + 1) * text_count * part_count
+}
+
+test "two texts that each leave no remainder leave none together" {
+  var mapping = Mapping {}, table = Table()
+  mapping.define("name", join([join([stored("a"), stored("b")], ""), stored("c")], " "))
+  for part in ["a", "b", "c"] {
+    table.describe(part, Column { name: part, kind: :text, is_nullable: true })
+  }
+
+  note = "to be left at the back door"
+  texts: List<Value> = [:text("A1 {note}"), :text("MT84MALT011000012345MTLCAST001S rent")]
+  wanted = each(name.one_of(texts), Condition.any_of(texts.map(text => name.equals(text))))
+  plan = rewrite(wanted, mapping)
+  expect plan.is_exact() and where_clause(plan, table).is_exact
+  expect not plan.screen.matches(Map.of_pairs([("a", :text("XX")), ("b", :text("YY"))]))
+  expect plan.screen.matches(Map.of_pairs([
+    ("a", :text("A")),
+    ("b", :text("1")),
+    ("c", :text(note)),
+  ]))
 }
