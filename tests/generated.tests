@@ -106,3 +106,26 @@ test "given enough splits, only a test of order leaves a remainder" (seed: u32) 
   plan = rewrite(:field("text", test), world.mapping(), max_splits: 100_000)
   expect plan.is_exact() or test is :sorts_from(_) | :sorts_before(_)
 }
+
+// No part of it is a merged or recoded join.
+fn World.plain_join(edit self, depth: Int) -> Source {
+  if depth <= 0 or @rng.below(5) == 0 { return @source(:text, @rng.below(2)) }
+
+  joined = join([@plain_join(depth - 1), @plain_join(depth - 1)], @pick(separators))
+  if @rng.below(8) == 0 { joined.or_default(@value(:text)) } else { joined }
+}
+
+test "a set leaves no remainder if none of its texts does alone" (seed: u32) {
+  var world = World { rng: random.new(seed) }, mapping = Mapping {}
+  texts = List.filled_by(8, _ => Value.text(world.text(8)))
+  joined = world.plain_join(world.pick([1, 2, 3]))
+  mapping.define("text", world.pick([joined, joined, joined.merge(texts[..2], into: texts[2])]))
+
+  max_splits = world.pick([0, 1, 2, 4, 8, 16, 64])
+  leaves_none = texts.filter(
+    text => rewrite(:field("text", Test.equal_to(text)), mapping, max_splits).is_exact()
+  )
+  set = Condition.field("text", :one_of(Set.of(leaves_none)))
+  expect rewrite(set, mapping, max_splits).is_exact()
+  expect rewrite(:negated(set), mapping, max_splits).is_exact()
+}
