@@ -15,6 +15,7 @@ None.
 9. A row whose texts are all shorter than their columns' widths is selected just as it would be without the widths.
 10. A table with no widths gets the same answers as it did before there were widths, though a clause's text may differ.
 11. A clause selects the same rows of my table whatever indexes it has, before and after ANALYZE.
+12. A set leaves no remainder if none of its texts does alone, unless a part is itself a merged or recoded join.
 
 ## Other rules
 - Simplifying reorders a group: tests of one field come first, sorted by name, and then nested groups.

@@ -53,7 +53,7 @@ Start with `field(name)`, and combine with `Condition.all_of`, `any_of` and `neg
 
 Apart from `is_missing`, a test is false of a missing field or a value of another kind, so its negation is true. If you write SQL by hand, a negation is `(…) IS NOT TRUE`.
 
-Only joined text leaves a remainder: when its order is tested, or when dividing the wanted text among the parts uses up `rewrite`'s `max_splits`, which is 256 unless you pass another. That's roughly a number of ways, but a join passes at most half to the joins inside it once it has divided the text, so ten nested joins can use it up on one separator. Each text of a set has its own allowance, unless a part is itself a merged or recoded join.
+Only joined text leaves a remainder: when its order is tested, or when dividing the wanted text among the parts uses up `rewrite`'s `max_splits`, which is 256 unless you pass another. That's roughly a number of ways, but a join passes at most half to the joins inside it once it has divided the text, so ten nested joins can use it up on one separator. Each text of a set has its own allowance, so the set only leaves a remainder if one of its texts would alone. The exception is where a part is itself a merged or recoded join.
 
 ## Screening in SQLite
 `where_clause(plan, table)` writes the screen as a clause for SQLite 3.40. The package opens no database.

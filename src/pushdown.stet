@@ -7,6 +7,7 @@ import ./seam { Seam, is_left_enough, is_right_enough }
 import ./source {
   Source, can_join, can_scale, is_convertible, joined_value, recoded_value, scaled_value, value_of,
 }
+import ./subsets { subsets_for }
 import ./value { Record, Test, Value, passes }
 
 // Which way a condition errs where it can't be exact. A wide one may let in extra records, and a
@@ -86,6 +87,10 @@ pub fn push_test(source: Source, test: Test, lean: Lean, budget: Size) -> Condit
     }
     :joined(left, separator, right) => match test {
       :between(_, _) => Condition.constant(false)
+      :one_of(values) if values.size > 1 and not recodes_a_join(source) => {
+        tests = subsets_for(source, values)
+        :any_of(tests.map(alike => push_join(left, separator, right, alike, lean, budget)))
+      }
       :sorts_before(bound) => {
         later = push_join(left, separator, right, :sorts_from(bound), lean.opposite(), budget)
         both(presence(source), :negated(later))
@@ -130,8 +135,9 @@ fn push_join(
 
   seam = Seam.of(test, separator, budget)
 
-  // Each text in a set usually has a budget of its own. But a recoding turns one text into many,
-  // so if those will be split again, every split has to be paid for.
+  // A set's texts usually come here in groups that split alike, so each spends what it would alone.
+  // But a recoding turns one text into many, so if those will be split again, every split has to be
+  // paid for.
   is_multiplied = recodes_a_join(left) or recodes_a_join(right)
   spent = if is_multiplied { seam.splits.size } else { seam.branching }
   share = budget / (spent + 1)

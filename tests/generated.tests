@@ -108,17 +108,23 @@ test "given enough splits, only a test of order leaves a remainder" (seed: u32) 
 }
 
 // No part of it is a merged or recoded join.
-fn World.plain_join(edit self, depth: Int) -> Source {
-  if depth <= 0 or @rng.below(5) == 0 { return @source(:text, @rng.below(2)) }
+fn World.plain_join(edit self, depth: Int, field_count: Int) -> Source {
+  if depth <= 0 or @rng.below(5) == 0 {
+    return if @rng.below(4) == 0 {
+      @source(:text, 1)
+    } else {
+      stored("text{@rng.below(field_count)}")
+    }
+  }
 
-  joined = join([@plain_join(depth - 1), @plain_join(depth - 1)], @pick(separators))
+  joined = join(List.filled_by(2, _ => @plain_join(depth - 1, field_count)), @pick(separators))
   if @rng.below(8) == 0 { joined.or_default(@value(:text)) } else { joined }
 }
 
 test "a set leaves no remainder if none of its texts does alone" (seed: u32) {
   var world = World { rng: random.new(seed) }, mapping = Mapping {}
   texts = List.filled_by(8, _ => Value.text(world.text(8)))
-  joined = world.plain_join(world.pick([1, 2, 3]))
+  joined = world.plain_join(world.pick([1, 2, 3]), field_count: world.pick([3, 1000]))
   mapping.define("text", world.pick([joined, joined, joined.merge(texts[..2], into: texts[2])]))
 
   max_splits = world.pick([0, 1, 2, 4, 8, 16, 64])

@@ -1,5 +1,6 @@
 import backfilter {
-  Column, Condition, Mapping, Record, Table, Value, field, join, rewrite, stored, where_clause,
+  Column, Condition, Mapping, Record, Source, Table, Value, field, join, rewrite, stored,
+  where_clause,
 }
 import random
 
@@ -142,4 +143,16 @@ test "two texts that each leave no remainder leave none together" {
     ("b", :text("1")),
     ("c", :text(note)),
   ]))
+}
+
+test "a set leaves no remainder where a repeated part rules out what used up the allowance" {
+  (a, b, c) = (stored("a"), stored("b"), stored("c"))
+  left = join([join([a, b], ""), join([Source.constant(:text("aé")), b], "a ")], " ")
+  var mapping = Mapping {}
+  mapping.define("name", join([left, join([c, b], "a ")], " "))
+
+  texts: List<Value> = [:text(" a a"), :text("é a ")]
+  for wanted in [texts[..1], texts[1..], texts[..]] {
+    expect rewrite(name.one_of(wanted), mapping, max_splits: 8).is_exact()
+  }
 }
