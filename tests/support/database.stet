@@ -60,6 +60,8 @@ pub fn Database.expect_counts(self, cases: [(Text, Int)], seconds: Int) {
   }
 }
 
+pub fn Database.expect_to_run(self, statements: [Text]) { _ = @run(statements) }
+
 pub fn Database.expect_error(self, sql: Str, expected: Str) {
   _ = @select_each([sql]) catch SqliteError { message } {
     return check(message == expected, "got {message}, and not {expected}: {sql}")
