@@ -16,6 +16,7 @@ None.
 10. A table with no widths gets the same answers as it did before there were widths, though a clause's text may differ.
 11. A clause selects the same rows of my table whatever indexes it has, before and after ANALYZE.
 12. A set leaves no remainder if none of its texts does alone, unless a part is itself a merged or recoded join.
+13. A clause that's accepted runs in one subquery of a SELECT, an UPDATE or a DELETE.
 
 ## Other rules
 - Simplifying reorders a group: tests of one field come first, sorted by name, and then nested groups.

@@ -112,7 +112,9 @@ A clause selects the same rows whatever indexes the table has, before and after 
 
 SQLite reports an error if the table lacks a column that the clause uses, unless the name means something else in your statement, as `rowid`, `oid`, `_rowid_` or an alias does.
 
-**A clause may have 24 levels of groups,** and beyond that `where_clause` fails with `NestedTooDeeply`. That leaves room to use it in a subquery. Levels are counted in what's left of the screen, where a join, a merge or a default can add some to your condition's. A group of more than 20 parts is divided into inner groups, which count too, so 5,000 alternatives take three levels.
+**A clause may have 20 levels of groups,** and beyond that `where_clause` fails with `NestedTooDeeply`. Levels are counted in what's left of the screen, where a join, a merge or a default can add some to your condition's. A group of more than 20 parts is divided into inner groups, which count too, so 5,000 alternatives take three levels.
+
+**That leaves room for one subquery.** Every accepted clause runs in `UPDATE t SET x = 1 WHERE x > 0 AND rowid IN (SELECT rowid FROM t WHERE y > 0 AND <clause>)`, and in the SELECT and the DELETE that have the same WHERE. A clause takes at most 69 of the 100 slots in SQLite's parser, and that UPDATE leaves 8 to spare. Each further bracket around the clause takes one, and each `… AND` or `… OR` that's waiting for it takes two. A subquery inside a subquery may give "parser stack overflow".
 
 A large set on a joined field is written as one lookup, beside tests that an index can serve. If its texts share a few values of one part, as references from a few depots do, SQLite goes through the table about once at worst, whatever the indexes. For 3,000 texts and a million rows that's under a second with two parts, and under 3 s with five. So is its negation.
 
@@ -197,10 +199,10 @@ The proofs stop here:
 - They don't say whether a record that can't be converted passes the screen, or which error is reported if it has several.
 - They judge a screen by `matches`. If you translate it for your own store, that translation isn't covered.
 
-These are only tested: how short the screen and the remainder are, how tight the screen is on joined text, when a condition on joined text leaves no remainder, the limit that `max_splits` sets, and printing. So are how few rows SQLite fetches in vain when a text fills its column, its use of indexes, what's left out of a clause, when one is refused as too deep, and that the listed fields are sorted, each once.
+These are only tested: how short the screen and the remainder are, how tight the screen is on joined text, when a condition on joined text leaves no remainder, the limit that `max_splits` sets, and printing. So are how few rows SQLite fetches in vain when a text fills its column, its use of indexes, that they don't change the rows, what's left out of a clause, when one is refused as too deep, that an accepted one runs in a subquery, and that the listed fields are sorted, each once.
 
 The proofs go by the package's own definitions of matching and converting. To check those, tests/modeled.tests compares the package with a plain model that shares none of its logic. It draws every builder, every kind of value, numbers up to the ends of Int, and records that can't be converted.
 
 tests/growing.tests limits the work on deeply nested conditions. test/large.stet runs conditions of 100,000 values and prints their times, each under a second when last measured. It fails if one takes over 30 seconds.
 
-The other scripts in test/ have SQLite run clauses, through Python's `sqlite3` module: small examples, wide and deep ones, and 12,000 drawn searches that are compared with the model, half of them on tables drawn with widths. `stet test --scripts` runs them.
+The other scripts in test/ have SQLite run clauses, through Python's `sqlite3` module: small examples, wide ones, the deepest ones in subqueries, and 13,200 drawn searches that are compared with the model, half of them on tables drawn with widths. Another 6,000 run on drawn compound indexes, before and after `ANALYZE`. Large sets are timed on up to a million rows, with several choices of indexes. `stet test --scripts` runs them.

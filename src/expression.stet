@@ -1,8 +1,8 @@
 // Joins SQL tests by AND and OR, in a shape that SQLite 3.40 can parse and plan.
 
-// SQLite's parser has 100 slots, and each level of brackets can take three. This leaves enough for
-// the innermost test, and for a statement that has the clause in a subquery.
-pub const max_levels = 24
+// SQLite's parser has 100 slots, and each level of brackets can take three. The innermost test can
+// take 9, and an UPDATE with the clause in a subquery takes 23, so this leaves 8.
+pub const max_levels = 20
 
 // Each operand adds one to the height of SQLite's tree, which is limited to 1,000.
 const max_operands = 20

@@ -16,16 +16,16 @@ fn main() {
 }
 
 fn deep_screens(has_width: Bool) {
-  for levels in [10, 24] {
+  for levels in [10, 20] {
     check(runs(levels, tests_per_level: 1, has_width), "{levels} levels should run")
   }
 
-  for levels in [25, 1500, 100_000] {
+  for levels in [21, 1500, 100_000] {
     check(not runs(levels, tests_per_level: 1, has_width), "{levels} levels should be refused")
   }
 
   for count in [19, 35, 80] {
-    check(runs(22, tests_per_level: count, has_width), "22 levels of {count} tests should run")
+    check(runs(18, tests_per_level: count, has_width), "18 levels of {count} tests should run")
   }
 }
 

@@ -28,7 +28,7 @@ test "the fields without a column are sorted, each once, even if their tests are
   expect clause.fields_without_column == ["first", "last", "town"] and not clause.is_exact
 }
 
-expect NestedTooDeeply {}.text() == "the screen is nested too deeply for SQLite: over 24 levels"
+expect NestedTooDeeply {}.text() == "the screen is nested too deeply for SQLite: over 20 levels"
 
 test "a wanted text may have NUL anywhere, and none reaches the clause" (head: Text, tail: Text) {
   (tested, text) = (field(each("city", "name")), "{head}\0{tail}")
