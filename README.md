@@ -116,7 +116,7 @@ SQLite reports an error if the table lacks a column that the clause uses, unless
 
 **That leaves room for one subquery.** Every accepted clause runs in `UPDATE t SET x = 1 WHERE x > 0 AND rowid IN (SELECT rowid FROM t WHERE y > 0 AND <clause>)`, and in the SELECT and the DELETE that have the same WHERE. A clause takes at most 69 of the 100 slots in SQLite's parser, and that UPDATE leaves 8 to spare. Each further bracket around the clause takes one, and each `… AND` or `… OR` that's waiting for it takes two. A subquery inside a subquery may give "parser stack overflow".
 
-A large set on a joined field is written as one lookup, beside tests that an index can serve. If its texts share a few values of one part, as references from a few depots do, SQLite goes through the table about once at worst, whatever the indexes. For 3,000 texts and a million rows that's under a second with two parts, and under 3 s with five. So is its negation.
+A large set on a joined field is written as one lookup, beside tests that an index can serve. If its texts share a few values of one part, as references from a few depots do, it costs about as much as one scan of the table at worst, whatever the indexes, and so does its negation. For 3,000 texts and a million rows that's about a second with two parts, and under 3 s with five.
 
 ### Columns that hold only the start of a text
 Give such a column a width, by `describe_narrow` in place of `describe`:
@@ -159,8 +159,9 @@ Wanted texts that the column can't tell apart give the same test, and the clause
 ## What's slow
 - **A clause with tens of thousands of alternatives.** SQLite's time to prepare one grows with the square of their number: about 0.2 s for 5,000 ranges, and 5 s for 30,000. A set on a field that's only renamed is one test, and 100,000 values take 0.2 s.
 - **A large set on a rounded field, or many prefixes or ranges, in a clause.** Each stays an alternative, so SQLite may try them all on every row, or go through one depot's rows again for each. With 3,000 and a million rows, that takes minutes.
-- **A few large sets on a joined field,** for the same reason: where most texts have their own merged or recoded value in two parts at once, where each can be divided among the parts in hundreds of ways, or where the join has over 16 parts. So is a set whose texts share no part, if it matches a great many rows and no index serves it.
+- **A few large sets on a joined field,** for the same reason: where most texts have their own merged or recoded value in two parts at once, where each can be divided among the parts in hundreds of ways, or where the join has over 16 parts. A set whose texts share no part is slow too, if it matches a great many rows and no index serves it.
   - For both of these it helps to index the column that tells the wanted values apart, or all the parts together, and to run `ANALYZE`. Describe a column as never NULL if it is, since that leaves fewer ways to divide a text. Or leave a part undescribed, and let `plan.select` decide.
+- **A large set on a join of many parts that may be NULL.** The clause lists each way to divide each text. 1,000 addresses of nine words in five parts make 56 MB, which takes 4 s and 900 MB to write, and SQLite about 5 s to run.
 - **A large "and" in a clause.** SQLite can only search an index for its smallest parts, up to the one that makes 16 tests. The rest are hidden from its planner by `IS 1`, since it would take minutes over them, or fail.
 - **Screening by a large set on a joined or rounded field, without SQLite.** The screen has alternatives for each value, and `matches` tries them in turn. With 1,000 values that's about 10 µs a record, where converting and then matching takes 0.1 µs.
 - **Rewriting many tests of a field against a large set or recoding.** Each may visit every value. A set of 20,000 with as many excluded prefixes takes about a second.
