@@ -3,7 +3,7 @@
 import ./columns { Table }
 import ./condition { Condition, mentions }
 import ./expression { NestedTooDeeply }
-import ./filter { filter_for }
+import ./filter { Filter, filter_for }
 import ./gather { gathered }
 import ./plan { Plan }
 import ./settle { settle }
@@ -39,13 +39,16 @@ pub fn make_clause(plan: Plan, table: Table) -> Clause fails NestedTooDeeply {
   has_width = names.any(name => table.widths.has(name))
   is_exact = fields_without_column.is_empty() and not has_width and plan.is_exact()
   filter = filter_for(settle(plan.screen, table), table)
+  Clause { sql: sql_for(filter, table), fields_without_column, is_exact }
+}
 
-  // Gathering can add levels, and that mustn't get a clause refused.
+// Gathering can add levels, and that mustn't get a clause refused.
+fn sql_for(filter: Filter, table: Table) -> Text fails NestedTooDeeply {
   expression = translate(gathered(filter), table) catch NestedTooDeeply {} {
     translate(filter, table)
   }
 
-  Clause { sql: expression.sql, fields_without_column, is_exact }
+  expression.sql
 }
 
 fn collect_fields(condition: Condition, edit names: Set<Text>) {
