@@ -17,29 +17,37 @@ const max_searches_per_row = 1000.0
 // The result passes the same rows.
 pub fn gathered(filter: Filter) -> Filter {
   match filter {
-    :any_of(parts) => :any_of(gathered_parts(parts, is_negated: false))
-    :all_of(parts) => :all_of(gathered_parts(parts, is_negated: true))
+    :any_of(parts) | :all_of(parts) => {
+      // The parts of an `all_of` are taken as the negations of alternatives.
+      found = gather(parts, is_negated: filter is :all_of(_))
+      var kept = found.lookups
+      for at, part in parts {
+        if not found.replaced.has(at) { kept.push(gathered(part)) }
+      }
+
+      if filter is :all_of(_) { :all_of(kept) } else { :any_of(kept) }
+    }
     else => filter
   }
 }
 
-// The parts of an `all_of` are taken as the negations of alternatives.
-fn gathered_parts(parts: [Filter], is_negated: Bool) -> List<Filter> {
-  if parts.size <= few { return parts.map(part => gathered(part)) }
+// The lookups stand for the parts at the `replaced` positions.
+type Gathering { lookups: List<Filter> = [], replaced: Set<Int> = Set() }
 
-  var combinations = List<Combination>(), others = List<Int>()
+fn gather(parts: [Filter], is_negated: Bool) -> Gathering {
+  if parts.size <= few { return Gathering {} }
+
+  var combinations = List<Combination>(), replaced = Set<Int>()
   for at, part in parts {
     if part is not :atom(_) and combinations_of(part, is_negated) is some(found) {
       combinations.append(found)
-    } else {
-      others.push(at)
+      replaced.put(at)
     }
   }
 
-  replaced = parts.size - others.size
   groups = with_rare_sets_spread(combinations).group_by(combination => outline(combination))
-  if replaced <= max(few, groups.size) { return parts.map(part => gathered(part)) }
-  groups.map((_, alike) => lookup(alike, is_negated)) + others.map(at => gathered(parts[at]))
+  if replaced.size <= max(few, groups.size) { return Gathering {} }
+  Gathering { lookups: groups.map((_, alike) => lookup(alike, is_negated)), replaced }
 }
 
 // Combinations can share a lookup if they differ only in their exact values.
