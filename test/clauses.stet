@@ -1,8 +1,11 @@
 // Has SQLite run small examples of clauses.
 
-import backfilter { Column, Condition, Kind, Table, field }
-import /tests/support/database { Database, Row, check }
-import /tests/support/parcels { clause_for, parcel_table, sql_for }
+import backfilter {
+  Column, Condition, ConversionError, Kind, Mapping, Record, Table, field, rewrite, stored,
+}
+import /tests/support/database { Database, Row, check, numbers_and_null, record_of, texts_and_null }
+import /tests/support/parcels { clause_for, parcel_table, plan_for, sql_for }
+import /tests/support/tables { exact_sql, table_of }
 
 fn main() {
   rounded_range()
@@ -13,6 +16,8 @@ fn main() {
   joined_text()
   field_without_column()
   remainder()
+  row_that_cannot_be_converted()
+  row_id_as_column()
   indexes()
 }
 
@@ -131,6 +136,30 @@ fn remainder() {
   check(clause.fields_without_column.is_empty() and not clause.is_exact, "a remainder is left")
 }
 
+fn row_that_cannot_be_converted() {
+  var mapping = Mapping {}
+  mapping.rename("town", to: "city")
+  mapping.define("big", stored("n").scale(1000, 1, :floor))
+  plan = rewrite(field("city").equals(:text("York")), mapping)
+
+  row: Row = [:text("York"), :whole(Int.max_value())]
+  sql = exact_sql(plan, table_of(texts: ["town"]))
+  Database("town TEXT, n INTEGER", [row]).expect_rows(sql, [0])
+
+  _ = plan.select(record_of(["town", "n"], row)) catch error {
+    return check(error == ConversionError { field: "big", problem: :overflow }, "got {error}")
+  }
+
+  check(false, "select should report the overflow")
+}
+
+fn row_id_as_column() {
+  var table = Table()
+  table.describe("no", Column { name: "rowid", kind: :whole, is_nullable: false })
+  database = Database("town TEXT", [[:text("Hull")], [:text("York")], [:text("Leeds")]])
+  database.expect_rows(exact_sql(plan_for(field("id").at_least(2)), table), [1, 2])
+}
+
 fn indexes() {
   var database = Database("grams INTEGER, town TEXT, paid INTEGER", [[none, none, none]])
   for column in ["grams", "town", "paid"] { database.index(column) }
@@ -155,16 +184,4 @@ fn with_column(old_name: Str, name: Str, kind: Kind) -> Table {
   var table = parcel_table()
   table.describe(old_name, Column { name, kind, is_nullable: true })
   table
-}
-
-fn numbers_and_null(column: Str, numbers: [Int]) -> Database {
-  var rows = List<Row>()
-  for number in numbers { rows.push([:whole(number)]) }
-  Database(column, rows + [[none]])
-}
-
-fn texts_and_null(column: Str, texts: [Str]) -> Database {
-  var rows = List<Row>()
-  for text in texts { rows.push([:text(text)]) }
-  Database(column, rows + [[none]])
 }

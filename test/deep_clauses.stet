@@ -2,10 +2,11 @@
 // room to spare that README.md gives.
 
 import backfilter {
-  Column, Condition, Kind, Mapping, NestedTooDeeply, Table, Value, field, join, rewrite, stored,
-  where_clause,
+  Column, Condition, Kind, Mapping, NestedTooDeeply, Source, Table, Value, field, join, rewrite,
+  stored, where_clause,
 }
-import /tests/support/database { Database, check }
+import /tests/support/database { Database, check, numbers_and_null }
+import /tests/support/tables { exact_sql, table_of }
 
 const most_wraps = 30
 const spare_brackets = 8
@@ -14,6 +15,11 @@ const text = field("n0")
 const number = field("m")
 
 fn main() {
+  deepest_in_subqueries()
+  merges_in_a_row()
+}
+
+fn deepest_in_subqueries() {
   for has_width in [false, true] {
     for is_any_first in [false, true] {
       var deepest = List<Text>()
@@ -116,4 +122,33 @@ fn run_in_subqueries(clauses: [Text]) {
   declared =
     columns().map(((name, kind)) => "{name} {if kind is :text { "TEXT" } else { "INTEGER" }}")
   Database("x, y, {declared.join(", ")}", []).expect_to_run(statements)
+}
+
+// The merges move a code into the wanted range and out of it in turn, so each adds a level.
+fn merges_in_a_row() {
+  codes = List.filled_by(21, at => if at % 2 == 0 {
+    (Value.whole(1000 + at), Value.whole(50))
+  } else {
+    (Value.whole(at), Value.whole(2000))
+  })
+
+  database = numbers_and_null("c INTEGER", [0, 1, 19, 21, 1000, 1001, 1020])
+  database.expect_rows(range_sql(merged(codes[..20])), [0, 3, 4])
+  database.expect_rows(range_sql(stored("c").recode(Map.of_pairs(codes))), [0, 3, 4, 6])
+
+  _ = range_sql(merged(codes)) catch NestedTooDeeply {} { return }
+  check(false, "21 merges should be refused")
+}
+
+fn merged(codes: [(Value, Value)]) -> Source {
+  var source = stored("c")
+  for (code, into) in codes { source = source.merge([code], into) }
+  source
+}
+
+fn range_sql(source: Source) -> Text {
+  var mapping = Mapping {}
+  mapping.define("c", source)
+  plan = rewrite(field("c").between(0, 100), mapping)
+  exact_sql(plan, table_of(numbers: ["c"], is_nullable: true))
 }

@@ -4,13 +4,18 @@ import backfilter {
   Column, Condition, Kind, Mapping, Table, Value, field, rewrite, stored, where_clause,
 }
 import /tests/support/database { Database, Row, check }
+import /tests/support/parcels { plan_for }
+import /tests/support/tables { exact_sql, table_of }
 
 const id = field("id")
+const in_york = field("city").equals(:text("York"))
+const is_open = field("status").equals(:text("open"))
 
 fn main() {
   numbers = List.filled_by(10, at => some(Value.whole(at + 1)))
   keyed = parcels("INTEGER PRIMARY KEY", numbers, "town, state", first: "held", last: "new")
   expect_open_in_york(keyed, :whole, id.at_most(5), 0)
+  appended_bound(keyed)
 
   descending = "town, state, no DESC"
   expect_open_in_york(parcels("INTEGER", numbers, descending), :whole, id.at_least(5), 9)
@@ -22,6 +27,13 @@ fn main() {
   but_first[0] = none
   unnumbered = parcels("INTEGER", but_first, descending)
   expect_open_in_york(unnumbered, :whole, id.is_present(), 9, is_nullable: true)
+}
+
+// README.md says to repeat a bound in this way, so that SQLite can't skip it.
+fn appended_bound(database: Database) {
+  sql = exact_sql(plan_for(:all_of([in_york, is_open])), table_of(texts: ["town", "state"]))
+  database.expect_rows(sql, [0, 9])
+  database.expect_rows("{sql} AND no <= 5 AND (no <= 5) IS 1", [0])
 }
 
 // Just the first and last of the ten rows are in York, with those states.
@@ -49,22 +61,18 @@ fn expect_open_in_york(
   row: Int,
   is_nullable: Bool = false,
 ) {
-  var mapping = Mapping {}, table = Table()
-  mapping.rename("no", to: "id")
-  mapping.rename("town", to: "city")
-  mapping.define("status", stored("state").merge([:text("new"), :text("held")], :text("open")))
+  var table = Table()
   table.describe("no", Column { name: "no", kind, is_nullable })
   for name in ["town", "state"] {
     table.describe(name, Column { name, kind: :text, is_nullable: false })
   }
 
-  (in_york, is_open) = (field("city").equals(:text("York")), field("status").equals(:text("open")))
-  clause = where_clause(rewrite(:all_of([in_york, is_open, bound]), mapping), table)
+  clause = where_clause(plan_for(:all_of([in_york, is_open, bound])), table)
   database.expect_rows(clause.sql, [row])
   database.expect_index_search(clause.sql)
   check(clause.is_exact, "{bound} should decide alone")
 
   // The set may be in the caller's own part of the statement.
-  alone = where_clause(rewrite(bound, mapping), table)
+  alone = where_clause(plan_for(bound), table)
   database.expect_rows("{alone.sql} AND town = 'York' AND state IN ('open', 'new', 'held')", [row])
 }

@@ -101,3 +101,15 @@ fn Database.run(self, queries: [Text], seconds: Int? = none) -> List<List<Text>>
 
   answers[@setup.size..].map(answer => answer.rows)
 }
+
+pub fn numbers_and_null(column: Str, numbers: [Int]) -> Database {
+  var rows = List<Row>()
+  for number in numbers { rows.push([:whole(number)]) }
+  Database(column, rows + [[none]])
+}
+
+pub fn texts_and_null(column: Str, texts: [Str]) -> Database {
+  var rows = List<Row>()
+  for text in texts { rows.push([:text(text)]) }
+  Database(column, rows + [[none]])
+}

@@ -36,6 +36,8 @@ pub fn plan_for(wanted: Condition) -> Plan {
   mapping.rename("town", to: "city")
   mapping.define("name", join([stored("first"), stored("last")], " "))
   mapping.keep(["paid"])
+  mapping.rename("no", to: "id")
+  mapping.define("status", stored("state").merge([:text("new"), :text("held")], :text("open")))
   rewrite(wanted, mapping)
 }
 

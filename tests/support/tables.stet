@@ -1,0 +1,26 @@
+// Describes the old tables that the tests search.
+
+import backfilter { Column, Kind, Plan, Table, where_clause }
+import ./database { check }
+
+// Each field has a column of its own name. The texts come first, then the numbers and the flags.
+pub fn table_of(
+  texts: [Text] = [],
+  numbers: [Text] = [],
+  flags: [Text] = [],
+  is_nullable: Bool = false,
+) -> Table {
+  var table = Table()
+  for (names, kind) in [(texts, Kind.text), (numbers, Kind.whole), (flags, Kind.flag)] {
+    for name in names { table.describe(name, Column { name, kind, is_nullable }) }
+  }
+
+  table
+}
+
+// The clause has to decide alone.
+pub fn exact_sql(plan: Plan, table: Table) -> Text {
+  clause = where_clause(plan, table)
+  check(clause.is_exact, "this should decide alone: {clause.sql.first_bytes(500)}")
+  clause.sql
+}
