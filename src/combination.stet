@@ -1,4 +1,9 @@
 // Lists the combinations of values that a filter passes, where those are few.
+//
+// For example, `depot in ("D", "E") and (serial = "7" or serial is missing)` has two combinations,
+// each of two choices:
+//   [depot among ("D", "E"), serial exactly "7"]
+//   [depot among ("D", "E"), serial exactly none]
 
 import ./atom { Atom }
 import ./expression { max_levels }
@@ -13,6 +18,8 @@ const max_choices = 16
 
 // What one column has to hold. A value of none is NULL.
 pub type Wanted = exactly(Value?) | among(List<Value>) | present
+
+// What's wanted of one field's column.
 pub data Choice { field: Text, wanted: Wanted }
 
 // A row has to meet all of these.

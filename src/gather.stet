@@ -1,12 +1,30 @@
 // A large set on a joined field has alternatives for each of its texts. SQLite would try them all
 // on every row, or go through one depot's rows again for each. This gathers them into lookups.
+//
+// Say that the alternatives are `depot = "D" and serial = "0"`, and so on up to the serial "20".
+// 1. Each becomes a Combination, such as [depot exactly "D", serial exactly "0"].
+// 2. Those differ only in their exact values, so they share a lookup. Its fields are depot and
+//    serial, and each gives it a Row, such as ["D", "0"].
+// 3. The rows have "D" in common, so they make one Batch, with a set of values for each column.
+// 4. The result is `depot = "D" and serial in ("0", "1", …, "20")`.
+//
+// gather.tests has this example and others, with their SQL.
 
 import ./combination { Choice, Combination, combinations_of }
 import ./filter { Filter, Row }
 import ./value { Value }
 
 // Up to this many alternatives are quick enough as they are.
-const few = 20
+const max_plain_alternatives = 20
+
+// A set is rare if there are at least this many combinations in all for each one that has it.
+const combinations_per_rare_set = 20
+
+// Up to this many batches are quick enough to try in turn, on a row that none of them passes.
+const max_unlisted_batches = 20
+
+// An index may be searched this many times for one value. If more rows have it, it's a common one.
+const max_searches_per_value = 20
 
 // SQLite's time to prepare alternatives grows with their square, and is about a second for these.
 const max_alone = 10_000
@@ -31,11 +49,12 @@ pub fn gathered(filter: Filter) -> Filter {
   }
 }
 
-// The lookups stand for the parts at the `replaced` positions.
+// The lookups stand for the parts at the `replaced` positions. If the example above had one more
+// alternative, `serial contains "X"`, its one lookup would still replace just 0 to 20.
 type Gathering { lookups: List<Filter> = [], replaced: Set<Int> = Set() }
 
 fn gather(parts: [Filter], is_negated: Bool) -> Gathering {
-  if parts.size <= few { return Gathering {} }
+  if parts.size <= max_plain_alternatives { return Gathering {} }
 
   var combinations = List<Combination>(), replaced = Set<Int>()
   for at, part in parts {
@@ -46,7 +65,7 @@ fn gather(parts: [Filter], is_negated: Bool) -> Gathering {
   }
 
   groups = with_rare_sets_spread(combinations).group_by(combination => outline(combination))
-  if replaced.size <= max(few, groups.size) { return Gathering {} }
+  if replaced.size <= max(max_plain_alternatives, groups.size) { return Gathering {} }
   Gathering { lookups: groups.map((_, alike) => lookup(alike, is_negated)), replaced }
 }
 
@@ -69,11 +88,11 @@ fn with_rare_sets_spread(take combinations: List<Combination>) -> List<Combinati
     }
   }
 
-  common = combinations.size / few
+  max_rare_count = combinations.size / combinations_per_rare_set
   for combination in take combinations {
     if combination.find_min_by(choice => counts.get(choice) else Int.max_value()) is some(at)
         and combination[at].wanted is :among(values)
-        and counts[combination[at]] <= common {
+        and counts[combination[at]] <= max_rare_count {
       for value in values {
         exact = Choice { field: combination[at].field, wanted: :exactly(value) }
         spread.push(combination[..at] + [exact] + combination[at + 1..])
@@ -105,7 +124,7 @@ fn lookup(alike: [Combination], is_negated: Bool) -> Filter {
   }
 
   batches = batches_of(rows)
-  if batches.size > few or batches.any(batch => batch.searches_per_row > 1.0) {
+  if batches.size > max_unlisted_batches or batches.any(batch => batch.searches_per_row > 1.0) {
     parts.push(:listed(fields, rows, false))
   }
 
@@ -132,7 +151,9 @@ fn batches_of(rows: [Row]) -> List<Batch> {
 
   var together = List<Row>(), alone = List<Row>()
   for row in rows {
-    is_common = List.filled_by(row.size, at => counts[(at, row[at])]).any(count => count > few)
+    is_common = List
+      .filled_by(row.size, at => counts[(at, row[at])])
+      .any(count => count > max_searches_per_value)
     if is_common { together.push(row) } else { alone.push(row) }
   }
 
