@@ -12,14 +12,16 @@ import ./value { Record, Test, Value }
 // What some columns hold, with none for NULL.
 pub type Row = List<Value?>
 
+// The fields' columns hold one of the rows, or none of them if it's negated.
+pub data Listing { fields: List<Text>, rows: List<Row>, is_negated: Bool }
+
 // A condition on what the columns hold.
 pub type Filter =
   | atom(Atom)
   // These two pass a text that fills its column, since the rest of that text is unknown.
   | full(Text, Width)
   | atom_or_full(Atom, Width)
-  // The fields' columns hold one of the rows. If the Bool is true, they hold none of them.
-  | listed(List<Text>, List<Row>, Bool)
+  | listed(Listing)
   | all_of(List<Filter>)
   | any_of(List<Filter>)
 
@@ -30,7 +32,7 @@ pub spec fn selects(filter: Filter, table: Table, record: Record) -> Bool {
     :full(field, width) => fills(cell(field, table, record), width)
     :atom_or_full(atom, width) =>
       allows(atom, cell(atom.field, table, record)) or fills(cell(atom.field, table, record), width)
-    :listed(fields, rows, is_negated) =>
+    :listed(Listing { fields, rows, is_negated }) =>
       rows.has(fields.map(field => cell(field, table, record))) != is_negated
     :all_of(parts) => every part in parts { selects(part, table, record) }
     :any_of(parts) => any part in parts { selects(part, table, record) }

@@ -1,4 +1,4 @@
-import /backfilter { Condition, field }
+import /backfilter { Condition, Value, field }
 import /tests/support/tables { table_of }
 import ./filter { filter_for }
 import ./sqlite { translate }

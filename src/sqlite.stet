@@ -3,7 +3,7 @@
 import ./atom { Atom }
 import ./columns { Column, Table, Width }
 import ./expression { Expression, NestedTooDeeply, conjunction, disjunction }
-import ./filter { Filter, Row }
+import ./filter { Filter, Listing, Row }
 import ./quoting { identifier, text_literal }
 import ./value { Test, Value }
 
@@ -15,7 +15,7 @@ pub fn translate(filter: Filter, table: Table) -> Expression fails NestedTooDeep
       column = column_of(atom.field, table)
       atom_expression(atom, column).or_else(is_full(column, width))
     }
-    :listed(fields, rows, is_negated) => {
+    :listed(Listing { fields, rows, is_negated }) => {
       plain = Expression(is_listed(fields.map(field => column_of(field, table)), rows))
       if is_negated { plain.negated() } else { plain }
     }
