@@ -89,15 +89,11 @@ fn joined_text() {
     [:text("ada"), :text("Lovelace")],
   ]
 
-  var table = parcel_table()
+  table = parcel_table()
   Database("first TEXT, last TEXT", rows).expect_rows(clause_for(wanted, table).sql, [0, 1, 2])
   check(clause_for(wanted, table).is_exact, "a whole name should decide")
 
-  for name in ["first", "last"] {
-    table.describe(name, Column { name, kind: :text, is_nullable: false })
-  }
-
-  sql = clause_for(wanted, table).sql
+  sql = clause_for(wanted, table_of(texts: ["first", "last"])).sql
   Database("first TEXT, last TEXT", [rows[0], rows[4]]).expect_rows(sql, [0])
   check(not sql.contains("Ada Lovelace"), "an alternative for a missing part is left: {sql}")
 }

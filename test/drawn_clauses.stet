@@ -5,7 +5,7 @@ import backfilter {
   Clause, Column, Condition, Kind, Plan, Record, Table, Test, Value, rewrite, where_clause,
 }
 import tasks
-import /tests/support/database { Database, check }
+import /tests/support/database { Database, check, declaration }
 import /tests/support/drawing { Drawer }
 import /tests/support/model { Query, Shape }
 
@@ -78,10 +78,9 @@ fn draw_store(edit drawer: Drawer, has_widths: Bool) -> Store {
 
   records = List.filled_by(30, _ => draw_record(edit drawer, table))
   rows = records.map(record => table.columns.keys().map(name => cell_of(record, name, table)))
-  declarations = table.columns.map((_, column) => {
-    storage = if column.kind is :text { "TEXT" } else { "INTEGER" }
-    "{column.name} {storage} COLLATE {drawer.pick(["BINARY", "NOCASE", "RTRIM"])}"
-  })
+  declarations = table.columns.map(
+    (_, column) => "{declaration(column)} COLLATE {drawer.pick(["BINARY", "NOCASE", "RTRIM"])}"
+  )
 
   var database = Database(declarations.join(", "), rows)
   for _, column in table.columns {

@@ -1,9 +1,10 @@
 // A clause has to select the same rows whatever indexes the table has, before and after ANALYZE.
 // An argument sets the number of tables, for a longer search.
 
-import backfilter { Column, Condition, Kind, Mapping, Table, Value, field, rewrite, where_clause }
-import /tests/support/database { Database, Row, check, record_of }
+import backfilter { Column, Condition, Kind, Table, Value, field, rewrite, where_clause }
+import /tests/support/database { Database, Row, check, declaration, matching_rows, record_of }
 import /tests/support/drawing { Drawer }
+import /tests/support/tables { keeping_fields_of }
 
 const names: List<Text> = ["id", "a", "b", "c"]
 const indexed: List<Text> = ["a b c", "a b c", "a b", "a b id", "b a c", "b c", "c"]
@@ -14,20 +15,20 @@ fn main() {
 }
 
 fn compare(seed: u32) {
-  var drawer = Drawer(seed), mapping = Mapping {}, table = Table()
+  var drawer = Drawer(seed), table = Table()
   var declarations = List<Text>()
   for name in names {
     kind: Kind = if name == "id" or drawer.one_in(2) { :whole } else { :text }
     is_nullable = name != "id" and drawer.one_in(2)
-    mapping.keep([name])
     table.describe(name, Column { name, kind, is_nullable })
     constraint = if name == "id" { "PRIMARY KEY" } else if is_nullable { "" } else { "NOT NULL" }
-    declarations.push("{name} {if kind is :text { "TEXT" } else { "INTEGER" }} {constraint}")
+    declarations.push("{declaration(table.columns[name])} {constraint}")
   }
 
   rows = List.filled_by(drawer.pick([10, 30, 100]), at => draw_row(edit drawer, table, at))
   records = rows.map(row => record_of(names, row))
   searches = List.filled_by(150, _ => draw_search(edit drawer, table))
+  mapping = keeping_fields_of(table)
   clauses = searches.map(wanted => where_clause(rewrite(wanted, mapping), table).sql)
 
   var database = Database(declarations.join(", "), rows)
@@ -39,8 +40,7 @@ fn compare(seed: u32) {
   for is_analyzed in [false, true] {
     if is_analyzed { database.execute("ANALYZE") }
     for at, found in database.select_each(clauses) {
-      expected =
-        List.filled_by(rows.size, row => row).filter(row => searches[at].matches(records[row]))
+      expected = matching_rows(searches[at], records)
       check(found == expected, "table {seed} gave {found}, and not {expected}: {clauses[at]}")
     }
   }

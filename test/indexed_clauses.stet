@@ -1,10 +1,8 @@
 // Has SQLite run clauses on tables that have compound indexes and statistics.
 
-import backfilter {
-  Column, Condition, Kind, Mapping, Table, Value, field, rewrite, stored, where_clause,
-}
+import backfilter { Column, Condition, Kind, Value, field }
 import /tests/support/database { Database, Row, check }
-import /tests/support/parcels { plan_for }
+import /tests/support/parcels { clause_for, plan_for }
 import /tests/support/tables { exact_sql, table_of }
 
 const id = field("id")
@@ -13,19 +11,20 @@ const is_open = field("status").equals(:text("open"))
 
 fn main() {
   numbers = List.filled_by(10, at => some(Value.whole(at + 1)))
-  keyed = parcels("INTEGER PRIMARY KEY", numbers, "town, state", first: "held", last: "new")
+  keyed =
+    analyzed_database("INTEGER PRIMARY KEY", numbers, "town, state", first: "held", last: "new")
   expect_open_in_york(keyed, :whole, id.at_most(5), 0)
   appended_bound(keyed)
 
   descending = "town, state, no DESC"
-  expect_open_in_york(parcels("INTEGER", numbers, descending), :whole, id.at_least(5), 9)
+  expect_open_in_york(analyzed_database("INTEGER", numbers, descending), :whole, id.at_least(5), 9)
 
   texts = List.filled_by(10, at => some(Value.text((at + 1).zero_pad(2))))
-  expect_open_in_york(parcels("TEXT", texts, descending), :text, id.sorts_from("05"), 9)
+  expect_open_in_york(analyzed_database("TEXT", texts, descending), :text, id.sorts_from("05"), 9)
 
   var but_first = copy numbers
   but_first[0] = none
-  unnumbered = parcels("INTEGER", but_first, descending)
+  unnumbered = analyzed_database("INTEGER", but_first, descending)
   expect_open_in_york(unnumbered, :whole, id.is_present(), 9, is_nullable: true)
 }
 
@@ -37,7 +36,7 @@ fn appended_bound(database: Database) {
 }
 
 // Just the first and last of the ten rows are in York, with those states.
-fn parcels(
+fn analyzed_database(
   storage: Str,
   ids: [Value?],
   index: Str,
@@ -61,18 +60,14 @@ fn expect_open_in_york(
   row: Int,
   is_nullable: Bool = false,
 ) {
-  var table = Table()
+  var table = table_of(texts: ["town", "state"])
   table.describe("no", Column { name: "no", kind, is_nullable })
-  for name in ["town", "state"] {
-    table.describe(name, Column { name, kind: :text, is_nullable: false })
-  }
 
-  clause = where_clause(plan_for(:all_of([in_york, is_open, bound])), table)
-  database.expect_rows(clause.sql, [row])
-  database.expect_index_search(clause.sql)
-  check(clause.is_exact, "{bound} should decide alone")
+  sql = exact_sql(plan_for(:all_of([in_york, is_open, bound])), table)
+  database.expect_rows(sql, [row])
+  database.expect_index_search(sql)
 
   // The set may be in the caller's own part of the statement.
-  alone = where_clause(plan_for(bound), table)
+  alone = clause_for(bound, table)
   database.expect_rows("{alone.sql} AND town = 'York' AND state IN ('open', 'new', 'held')", [row])
 }

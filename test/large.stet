@@ -1,6 +1,7 @@
 // Runs large conditions, mappings and texts through the package, and prints how long each took.
 
-import backfilter { Condition, Mapping, Record, Value, field, join, rewrite, stored }
+import backfilter { Condition, Mapping, Record, Value, field, rewrite, stored }
+import /tests/support/parcels { parcel_mapping }
 
 const many = 100_000
 
@@ -30,19 +31,16 @@ fn main() {
   scan(1_000_000)
 }
 
-fn parcels() -> Mapping {
-  var mapping = Mapping {}
+fn mapping_with_groups() -> Mapping {
+  var mapping = parcel_mapping()
   codes = List.filled_by(many, at => (Value.text("code{at}"), Value.whole(at % 100)))
-  mapping.keep(["id"])
-  mapping.define("kilos", stored("grams").scale(1, 1000, :half_up))
-  mapping.define("name", join([stored("first"), stored("last")], " "))
   mapping.define("group", stored("code").recode(Map.of_pairs(codes)))
   mapping
 }
 
 fn parcel(grams: Int) -> Record {
   Map.of_pairs([
-    ("id", :whole(0)),
+    ("no", :whole(0)),
     ("grams", :whole(grams)),
     ("first", :text("Ada")),
     ("last", :text("L7")),
@@ -67,14 +65,14 @@ fn chained(parts: [Condition]) -> Condition {
 }
 
 fn search(title: Str, wanted: Condition) {
-  mapping = parcels()
+  mapping = mapping_with_groups()
   started = Clock.monotonic()
   if rewrite(wanted, mapping).select(parcel(2000)) is none { panic("the match was lost") }
   report(title, started)
 }
 
 fn scan(count: Size) {
-  plan = rewrite(field("kilos").between(3, 5), parcels())
+  plan = rewrite(field("kilos").between(3, 5), mapping_with_groups())
   started = Clock.monotonic()
   var found = 0
   for grams in 0..count {

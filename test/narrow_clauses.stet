@@ -1,7 +1,7 @@
 // Has SQLite run small examples of clauses on columns that hold only the start of a text.
 
 import backfilter { Column, Condition, InvalidWidth, Record, Table, field }
-import /tests/support/database { Database, Row, check }
+import /tests/support/database { Database, check, texts_and_null }
 import /tests/support/parcels { clause_for, narrow_table, plan_for, sql_for }
 
 const city = field("city")
@@ -21,9 +21,7 @@ fn main() {
 fn towns() -> Database { indexed_towns(["Wolve", "Wolve", "Wolf", "York"]) }
 
 fn indexed_towns(starts: [Str]) -> Database {
-  var rows = List<Row>()
-  for start in starts { rows.push([:text(start)]) }
-  var database = Database("town TEXT", rows + [[none]])
+  var database = texts_and_null("town TEXT", starts)
   database.index("town")
   database
 }

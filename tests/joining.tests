@@ -1,8 +1,8 @@
 import backfilter {
-  Column, Condition, Mapping, Record, Source, Table, Value, field, join, rewrite, stored,
-  where_clause,
+  Condition, Mapping, Record, Source, Value, field, join, rewrite, stored, where_clause,
 }
 import random
+import ./support/tables { table_of }
 
 const name = field("name")
 
@@ -126,11 +126,9 @@ test "the screen only grows in proportion to max_splits, the categories and the 
 }
 
 test "two texts that each leave no remainder leave none together" {
-  var mapping = Mapping {}, table = Table()
+  var mapping = Mapping {}
   mapping.define("name", join([join([stored("a"), stored("b")], ""), stored("c")], " "))
-  for part in ["a", "b", "c"] {
-    table.describe(part, Column { name: part, kind: :text, is_nullable: true })
-  }
+  table = table_of(texts: ["a", "b", "c"], is_nullable: true)
 
   note = "to be left at the back door"
   texts: List<Value> = [:text("A1 {note}"), :text("MT84MALT011000012345MTLCAST001S rent")]

@@ -1,40 +1,32 @@
 import backfilter {
-  Condition, ConversionError, Mapping, Record, UnknownField, field, join, rewrite, stored,
+  Condition, ConversionError, Mapping, Record, UnknownField, field, rewrite, stored,
 }
-
-fn parcels() -> Mapping {
-  var mapping = Mapping {}
-  mapping.rename("town", to: "city")
-  mapping.define("kilos", stored("grams").scale(1, 1000, :half_up))
-  mapping.define("cents", stored("dollars").scale(100, 1, :floor))
-  mapping.define("name", join([stored("first"), stored("last")], " "))
-  mapping
-}
+import ./support/parcels { plan_for }
 
 const is_heavy = field("kilos").at_least(3)
 const is_late_name = field("name").sorts_from("M")
 
 test "a condition that can be pushed back whole leaves no remainder" {
-  plan = rewrite(:all_of([is_heavy, :negated(field("city").equals(:text("Leeds")))]), parcels())
+  plan = plan_for(:all_of([is_heavy, :negated(field("city").equals(:text("Leeds")))]))
   expect plan.screen.text() == `grams >= 2500 and not town = "Leeds"`
   expect plan.is_exact()
 }
 
 test "the remainder has only the parts that the screen can't decide" {
-  plan = rewrite(:all_of([is_heavy, is_late_name]), parcels())
+  plan = plan_for(:all_of([is_heavy, is_late_name]))
   expect plan.remainder == is_late_name
   expect not plan.is_exact()
 }
 
 test "an undecided alternative keeps the others in the remainder, unless they're negated" {
   either = Condition.any_of([is_heavy, is_late_name])
-  expect rewrite(either, parcels()).remainder == either
-  expect rewrite(:negated(either), parcels()).remainder == :negated(is_late_name)
+  expect plan_for(either).remainder == either
+  expect plan_for(:negated(either)).remainder == :negated(is_late_name)
 }
 
 test "a bound is screened exactly, even in a group that's left to the remainder" {
   wanted = Condition.any_of([:all_of([is_heavy, is_late_name]), field("city").is_present()])
-  plan = rewrite(wanted, parcels())
+  plan = plan_for(wanted)
   expect not plan.is_exact()
   expect plan.screen.matches(Map.of_pairs([("grams", :whole(2500)), ("first", :text("Mo"))]))
   expect not plan.screen.matches(Map.of_pairs([("grams", :whole(2499)), ("first", :text("Mo"))]))
@@ -42,23 +34,23 @@ test "a bound is screened exactly, even in a group that's left to the remainder"
 
 test "an old name is refused, even where it couldn't change the answer" {
   wanted = Condition.any_of([Condition.constant(true), field("town").is_missing()])
-  expect rewrite(wanted, parcels()) fails UnknownField { name: "town" }
+  expect plan_for(wanted) fails UnknownField { name: "town" }
 }
 
 test "a misspelled name is refused, even with a bound that no number is beyond" {
   wanted = each(field("kilo").above(Int.max_value()), field("kilo").below(Int.min_value()))
-  expect rewrite(wanted, parcels()) fails UnknownField { name: "kilo" }
+  expect plan_for(wanted) fails UnknownField { name: "kilo" }
 }
 
 test "the name that's reported is the unknown one, however deep it lies" {
   typo = Condition.negated(:any_of([is_late_name, field("kilo").at_least(3)]))
-  expect rewrite(:all_of([is_heavy, typo]), parcels()) fails UnknownField { name: "kilo" }
+  expect plan_for(:all_of([is_heavy, typo])) fails UnknownField { name: "kilo" }
 }
 
 expect UnknownField { name: "kilo" }.text() == "today's shape has no field named kilo"
 
 test "select applies the screen, the conversion and the remainder" {
-  plan = rewrite(:all_of([is_heavy, is_late_name]), parcels())
+  plan = plan_for(:all_of([is_heavy, is_late_name]))
   expect plan.select(Map.of_pairs([("grams", :whole(2500)), ("first", :text("Mo"))]))
     == Map.of_pairs([("kilos", :whole(3)), ("name", :text("Mo"))])
   expect plan.select(Map.of_pairs([("grams", :whole(2499)), ("first", :text("Mo"))])) is none
@@ -71,12 +63,12 @@ test "select applies the screen, the conversion and the remainder" {
 
 test "a record that can't be converted is reported if it passes the screen" {
   huge: Record = Map.of_pairs([("dollars", :whole(Int.max_value()))])
-  expect rewrite(field("cents").at_least(1), parcels()).select(huge) fails ConversionError {
+  expect plan_for(field("cents").at_least(1)).select(huge) fails ConversionError {
     field: "cents",
     problem: :overflow,
   }
 
-  expect rewrite(field("cents").at_most(1), parcels()).select(huge) is none
+  expect plan_for(field("cents").at_most(1)).select(huge) is none
 }
 
 test "an overflow is screened out if a later scaling leaves no number that could match" {

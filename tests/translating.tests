@@ -2,6 +2,7 @@
 
 import backfilter { Condition, NestedTooDeeply, Value, field }
 import ./support/parcels { clause_for, narrow_table, parcel_table, sql_for }
+import ./support/tables { narrowed }
 
 const city = field("city")
 
@@ -61,7 +62,7 @@ test "texts that only differ past the width give no longer a clause than one doe
   ends: [u16; 4],
 ) {
   var table = parcel_table()
-  for name in ["town", "first", "last"] { table.describe_narrow(name, table.columns[name], 3) }
+  for name in ["town", "first", "last"] { table = narrowed(table, name, 3) }
 
   (name, at) = (each("city", "name"), each(0..7))
   (is_negated, has_neighbor, is_any) = (each(false, true), each(false, true), each(false, true))

@@ -1,6 +1,6 @@
 // Runs clauses on a real SQLite table named t, which is built afresh for each call.
 
-import backfilter { Record, Value }
+import backfilter { Column, Condition, Record, Table, Value }
 import codec
 import exec
 import json { Json }
@@ -18,10 +18,36 @@ pub fn record_of(names: [Text], row: Row) -> Record {
   record
 }
 
+// Returns the positions of the records that match, from 0.
+pub fn matching_rows(wanted: Condition, records: [Record]) -> List<Int> {
+  List.filled_by(records.size, at => at).filter(at => wanted.matches(records[at]))
+}
+
+// The column's name and type, for CREATE TABLE.
+pub fn declaration(column: Column) -> Text {
+  "{column.name} {if column.kind is :text { "TEXT" } else { "INTEGER" }}"
+}
+
+pub fn declarations(table: Table) -> Text {
+  table.columns.map((_, column) => declaration(column)).join(", ")
+}
+
 pub fn Database.new(columns: Str, rows: [Row]) -> Database {
   tuples = rows.map(row => "({row.map(cell => cell_sql(cell)).join(", ")})")
   inserts = tuples.map(tuple => "INSERT INTO t VALUES {tuple}")
   Database { setup: ["CREATE TABLE t ({columns})"] + inserts }
+}
+
+pub fn numbers_and_null(column: Str, numbers: [Int]) -> Database {
+  var rows = List<Row>()
+  for number in numbers { rows.push([:whole(number)]) }
+  Database(column, rows + [[none]])
+}
+
+pub fn texts_and_null(column: Str, texts: [Str]) -> Database {
+  var rows = List<Row>()
+  for text in texts { rows.push([:text(text)]) }
+  Database(column, rows + [[none]])
 }
 
 // A text is written in hex, so that the rows can't share a mistake with the package's quoting.
@@ -100,16 +126,4 @@ fn Database.run(self, queries: [Text], seconds: Int? = none) -> List<List<Text>>
   }
 
   answers[@setup.size..].map(answer => answer.rows)
-}
-
-pub fn numbers_and_null(column: Str, numbers: [Int]) -> Database {
-  var rows = List<Row>()
-  for number in numbers { rows.push([:whole(number)]) }
-  Database(column, rows + [[none]])
-}
-
-pub fn texts_and_null(column: Str, texts: [Str]) -> Database {
-  var rows = List<Row>()
-  for text in texts { rows.push([:text(text)]) }
-  Database(column, rows + [[none]])
 }

@@ -1,36 +1,17 @@
-// The mapping and the old table that the examples of clauses share.
+// The mapping and the old table that the examples share.
 
-import backfilter {
-  Clause, Column, Condition, Kind, Mapping, Plan, Table, join, rewrite, stored, where_clause,
-}
+import backfilter { Clause, Condition, Mapping, Plan, Table, join, rewrite, stored, where_clause }
+import ./tables { narrowed, table_of }
 
-const old_fields: List<(Text, Kind)> = [
-  ("grams", :whole),
-  ("town", :text),
-  ("first", :text),
-  ("last", :text),
-  ("paid", :flag),
-]
-
-// Each other field has a column of its own name, which may be NULL.
+// Its columns may be NULL. `without` names the texts to leave undescribed.
 pub fn parcel_table(without: [Str] = []) -> Table {
-  var table = Table()
-  for (name, kind) in old_fields {
-    if not without.has(name) {
-      table.describe(name, Column { name, kind, is_nullable: true })
-    }
-  }
-
-  table
+  texts: List<Text> = ["town", "first", "last"]
+  table_of(texts.filter(name => not without.has(name)), ["grams"], ["paid"], is_nullable: true)
 }
 
-pub fn narrow_table(name: Str, width: Int) -> Table {
-  var table = parcel_table()
-  table.describe_narrow(name, Column { name, kind: :text, is_nullable: true }, width)
-  table
-}
+pub fn narrow_table(name: Str, width: Int) -> Table { narrowed(parcel_table(), name, width) }
 
-pub fn plan_for(wanted: Condition) -> Plan {
+pub fn parcel_mapping() -> Mapping {
   var mapping = Mapping {}
   mapping.define("kilos", stored("grams").scale(1, 1000, :half_up))
   mapping.rename("town", to: "city")
@@ -38,8 +19,11 @@ pub fn plan_for(wanted: Condition) -> Plan {
   mapping.keep(["paid"])
   mapping.rename("no", to: "id")
   mapping.define("status", stored("state").merge([:text("new"), :text("held")], :text("open")))
-  rewrite(wanted, mapping)
+  mapping.define("cents", stored("dollars").scale(100, 1, :floor))
+  mapping
 }
+
+pub fn plan_for(wanted: Condition) -> Plan { rewrite(wanted, parcel_mapping()) }
 
 pub fn clause_for(wanted: Condition, table: Table) -> Clause {
   where_clause(plan_for(wanted), table)

@@ -1,6 +1,6 @@
 // Describes the old tables that the tests search.
 
-import backfilter { Column, Kind, Plan, Table, where_clause }
+import backfilter { Column, Kind, Mapping, Plan, Table, where_clause }
 import ./database { check }
 
 // Each field has a column of its own name. The texts come first, then the numbers and the flags.
@@ -23,4 +23,17 @@ pub fn exact_sql(plan: Plan, table: Table) -> Text {
   clause = where_clause(plan, table)
   check(clause.is_exact, "this should decide alone: {clause.sql.first_bytes(500)}")
   clause.sql
+}
+
+// The field's column holds just the start of its text.
+pub fn narrowed(take table: Table, name: Str, width: Int) -> Table {
+  table.describe_narrow(name, table.columns[name], width)
+  table
+}
+
+// Today's fields are the table's, unchanged.
+pub fn keeping_fields_of(table: Table) -> Mapping {
+  var mapping = Mapping {}
+  for name, _ in table.columns { mapping.keep([name]) }
+  mapping
 }
