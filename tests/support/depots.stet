@@ -1,43 +1,44 @@
-// A table of a million rows, and the mapping that the timed searches of it share.
+// The large tables of depots and serials that the timed searches share, and their mapping.
 
-import backfilter {
-  Clause, Column, Condition, Mapping, Table, Value, field, join, rewrite, stored, where_clause,
+import backfilter { Condition, Mapping, Source, Table, Value, field, join, stored }
+import ./database { Database, declarations }
+import ./tables { table_of }
+
+pub const depot_fields: List<Text> = ["depot", "serial", "lot", "code"]
+
+pub fn depot_table(is_nullable: Bool) -> Table {
+  table_of(texts: depot_fields, is_nullable: is_nullable)
 }
-import ./database { Database }
 
-// LDS and YRK each have the serials 2022-000000 to 2022-099999, and so on for each year to 2026.
-pub fn million_rows(indexes: [Text], width: Int = 11) -> Database {
-  var database = Database("depot TEXT, serial TEXT", [])
+pub fn depot_mapping(
+  reference: Source = join([stored("depot"), stored("serial")], "/"),
+) -> Mapping {
+  var mapping = Mapping {}
+  mapping.keep(["serial"])
+  mapping.define("ref", reference)
+  mapping
+}
+
+// `cells` has SQL for the first few of `depot_fields`, in terms of the row's position, i.
+pub fn depot_database(row_count: Int, cells: [Text], indexes: [Text]) -> Database {
+  var database = Database(declarations(table_of(texts: depot_fields[..cells.size])), [])
   database.execute("""
-    WITH RECURSIVE n(i) AS (SELECT 0 UNION ALL SELECT i + 1 FROM n WHERE i < 999999)
-    INSERT INTO t SELECT
-      iif(i < 500000, 'LDS', 'YRK'),
-      substr(printf('%d-%06d', 2022 + i / 100000 % 5, i % 100000), 1, {width})
-    FROM n
+    WITH RECURSIVE n(i) AS (SELECT 0 UNION ALL SELECT i + 1 FROM n WHERE i + 1 < {row_count})
+    INSERT INTO t SELECT {cells.join(", ")} FROM n
     """)
 
   for columns in indexes { database.index(columns) }
   database
 }
 
-pub fn wanted_serials() -> List<Text> { List.filled_by(3000, at => "2026-{(7 * at).zero_pad(6)}") }
-
-pub fn depot_table(is_nullable: Bool) -> Table {
-  var table = Table()
-  for name in ["depot", "serial"] {
-    table.describe(name, Column { name, kind: :text, is_nullable })
-  }
-
-  table
+// LDS and YRK each have the serials 2022-000000 to 2022-099999, and so on for each year to 2026.
+pub fn million_rows(indexes: [Text], width: Int = 11) -> Database {
+  serial = "substr(printf('%d-%06d', 2022 + i / 100000 % 5, i % 100000), 1, {width})"
+  depot_database(1_000_000, ["iif(i < 500000, 'LDS', 'YRK')", serial], indexes)
 }
+
+pub fn wanted_serials() -> List<Text> { List.filled_by(3000, at => "2026-{(7 * at).zero_pad(6)}") }
 
 pub fn is_among(name: Str, texts: [Text]) -> Condition {
   field(name).one_of(texts.map(text => Value.text(text)))
-}
-
-pub fn clause_for(wanted: Condition, table: Table) -> Clause {
-  var mapping = Mapping {}
-  mapping.keep(["serial"])
-  mapping.define("ref", join([stored("depot"), stored("serial")], "/"))
-  where_clause(rewrite(wanted, mapping), table)
 }
