@@ -2,7 +2,7 @@
 // An argument sets the number of tables, for a longer search.
 
 import backfilter { Column, Condition, Kind, Table, Value, field, rewrite, where_clause }
-import /tests/support/database { Database, Row, check, declaration, matching_rows, record_of }
+import /tests/support/database { Database, Row, check, declaration, record_of }
 import /tests/support/drawing { Drawer }
 import /tests/support/tables { keeping_fields_of }
 
@@ -40,7 +40,8 @@ fn compare(seed: u32) {
   for is_analyzed in [false, true] {
     if is_analyzed { database.execute("ANALYZE") }
     for at, found in database.select_each(clauses) {
-      expected = matching_rows(searches[at], records)
+      expected =
+        List.filled_by(rows.size, row => row).filter(row => searches[at].matches(records[row]))
       check(found == expected, "table {seed} gave {found}, and not {expected}: {clauses[at]}")
     }
   }

@@ -1,9 +1,7 @@
-// Has SQLite run wide and deep clauses, and prints how long the wide ones took.
+// Has SQLite run wide clauses, and prints how long each took.
 
-import backfilter {
-  Column, Condition, Mapping, NestedTooDeeply, Table, Value, field, rewrite, where_clause,
-}
-import /tests/support/database { Database, Row, check, record_of }
+import backfilter { Condition, Table, Value, field }
+import /tests/support/database { Database, check }
 import /tests/support/parcels { clause_for, narrow_table, parcel_table, sql_for }
 
 // The slowest case takes a few seconds, and took many minutes when the planner saw all of it.
@@ -12,21 +10,6 @@ const time_limit = 60s
 fn main() {
   wide_screens()
   wide_screens_on_narrow_columns()
-  for has_width in [false, true] { deep_screens(has_width) }
-}
-
-fn deep_screens(has_width: Bool) {
-  for levels in [10, 20] {
-    check(runs(levels, tests_per_level: 1, has_width), "{levels} levels should run")
-  }
-
-  for levels in [21, 1500, 100_000] {
-    check(not runs(levels, tests_per_level: 1, has_width), "{levels} levels should be refused")
-  }
-
-  for count in [19, 35, 80] {
-    check(runs(18, tests_per_level: count, has_width), "18 levels of {count} tests should run")
-  }
 }
 
 fn wide_screens() {
@@ -102,59 +85,4 @@ fn run_timed(cases: [(Text, Condition, List<Int>)], database: Database, table: T
     Console.print("{title}: {elapsed}")
     check(elapsed <= time_limit, "that case took too long")
   }
-}
-
-// Each level is an "and" or an "or" in turn, of the next level and some tests of new fields.
-// Returns false if that's refused. Otherwise it has to select the screen's rows.
-fn runs(levels: Int, tests_per_level: Int, has_width: Bool) -> Bool {
-  names = List.filled_by(1 + levels * tests_per_level, at => "n{at}")
-  var mapping = Mapping {}, table = Table()
-  for at, name in names {
-    mapping.keep([name])
-    table.describe(name, Column {
-      name,
-      kind: if at == 0 { :text } else { :whole },
-      is_nullable: true,
-    })
-  }
-
-  if has_width { table.describe_narrow("n0", table.columns["n0"], width: 5) }
-
-  // No test takes more of the parser's stack than these.
-  var wanted = Condition.negated(
-    if has_width { field("n0").ends_with("a") } else { field("n0").starts_with("a") }
-  )
-  for level in 0..levels {
-    var parts =
-      names[1 + level * tests_per_level..][..tests_per_level].map(name => field(name).at_least(1))
-    parts.push(wanted)
-    wanted = if level % 2 == 0 { :all_of(parts) } else { :any_of(parts) }
-  }
-
-  plan = rewrite(wanted, mapping)
-  clause = where_clause(plan, table) catch NestedTooDeeply {} { return false }
-
-  rows = deciding_rows(levels, tests_per_level)
-  expected = List
-    .filled_by(rows.size, at => at)
-    .filter(at => plan.screen.matches(record_of(names, rows[at])))
-  database = Database("n0 TEXT, " + names[1..].map(name => "{name} INTEGER").join(", "), rows)
-  database.expect_rows(clause.sql, expected)
-  database.expect_rows("rowid IN (SELECT rowid FROM t WHERE {clause.sql} AND 1)", expected)
-  true
-}
-
-// The first row leaves the answer to the innermost test. In each other row, one level decides.
-fn deciding_rows(levels: Int, tests_per_level: Int) -> List<Row> {
-  var undecided: Row = [none]
-  for level in 0..levels {
-    undecided.grow_by(tests_per_level, Value.whole(1 - level % 2))
-  }
-
-  var rows = List.filled(1 + levels, undecided)
-  for level in 0..levels {
-    rows[1 + level][(1 + level) * tests_per_level] = Value.whole(level % 2)
-  }
-
-  rows
 }

@@ -1,6 +1,6 @@
 // Runs clauses on a real SQLite table named t, which is built afresh for each call.
 
-import backfilter { Column, Condition, Record, Table, Value }
+import backfilter { Column, Record, Table, Value }
 import codec
 import exec
 import json { Json }
@@ -16,11 +16,6 @@ pub fn record_of(names: [Text], row: Row) -> Record {
   }
 
   record
-}
-
-// Returns the positions of the records that match, from 0.
-pub fn matching_rows(wanted: Condition, records: [Record]) -> List<Int> {
-  List.filled_by(records.size, at => at).filter(at => wanted.matches(records[at]))
 }
 
 // The column's name and type, for CREATE TABLE.
