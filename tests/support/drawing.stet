@@ -1,34 +1,56 @@
-// Draws shapes, records and queries for the model. Most values suit their field, so that most
-// records convert, but a value of any kind can turn up anywhere.
+// Draws shapes, records and queries for the model.
 
 import backfilter { Divisor, Multiplier, Record, Value }
 import random
 import ./model { Query, Question, Recipe, Shape }
 
-const plain_pieces: List<Text> = ["a", "b", "é", " "]
 const separators: List<Text> = ["", " ", "a ", "éé"]
 
-const multipliers: List<Multiplier> = [
-  1,
-  1,
-  1,
-  -1,
-  2,
-  -3,
-  100,
-  1 << 32,
-  Int.min_value(),
-  Int.max_value(),
-]
+// What there is to draw from.
+pub data Palette {
+  // Texts are made of these.
+  pieces: List<Text>,
+  multipliers: List<Multiplier>,
+  divisors: List<Divisor>,
+  group_sizes: List<Size>,
+  join_sizes: List<Size>,
+  // How much of a recipe's depth a join uses up.
+  join_depth: Int,
+  has_large_numbers: Bool,
+  // If this is true, a value of any kind can turn up anywhere, though most suit their field.
+  has_stray_kinds: Bool,
+}
 
-const divisors: List<Divisor> = [1, 2, 3, 4, 1000, 1 << 32, 1 << 62, Int.max_value()]
+// Reaches the ends of Int, and records that can't be converted.
+pub const full_palette = Palette {
+  pieces: ["a", "b", "é", " "],
+  multipliers: [1, 1, 1, -1, 2, -3, 100, 1 << 32, Int.min_value(), Int.max_value()],
+  divisors: [1, 2, 3, 4, 1000, 1 << 32, 1 << 62, Int.max_value()],
+  group_sizes: [0, 1, 2, 2, 2, 3, 3, 4],
+  join_sizes: [1, 2, 3, 4, 5],
+  join_depth: 2,
+  has_large_numbers: true,
+  has_stray_kinds: true,
+}
 
-// Its texts are made of `pieces`.
-pub type Drawer { rng: random.Rng, pieces: List<Text> }
-type Kind = number | text | flag
+// Has so few values that queries, shapes and records often have some in common. Its joins nest more
+// deeply, and its records can always be converted.
+pub const small_palette = Palette {
+  pieces: ["a", "é", " "],
+  multipliers: [-3, -1, 1, 2],
+  divisors: [1, 2, 3, 4],
+  group_sizes: [2],
+  join_sizes: [2],
+  join_depth: 1,
+  has_large_numbers: false,
+  has_stray_kinds: false,
+}
 
-pub fn Drawer.new(seed: u32, pieces: [Text] = plain_pieces) -> Drawer {
-  Drawer { rng: random.new(seed), pieces }
+pub type Drawer { rng: random.Rng, palette: Palette }
+pub type Kind = number | text | flag
+
+pub fn Drawer.new(seed: u32, palette: Palette = full_palette) -> Drawer {
+  Drawer { rng: random.new(seed), palette }
 }
 
 pub fn Drawer.pick<T: Copy>(edit self, choices: [T]) -> T { choices[@rng.below(choices.size)] }
@@ -38,6 +60,8 @@ pub fn Drawer.one_in(edit self, count: Int) -> Bool { @rng.below(count) == 0 }
 fn Drawer.near(edit self, number: Int) -> Int { number.checked_add(@rng.below(3) - 1) else number }
 
 pub fn Drawer.number(edit self) -> Int {
+  if not @palette.has_large_numbers { return @rng.below(13) - 6 }
+
   small = @rng.below(9) - 4
   @near(match @rng.below(8) {
     0 => @pick([Int.min_value(), Int.max_value()])
@@ -47,14 +71,14 @@ pub fn Drawer.number(edit self) -> Int {
   })
 }
 
-pub fn Drawer.text(edit self) -> Text {
+pub fn Drawer.text(edit self, max_pieces: Int = 2) -> Text {
   var text = ""
-  for _ in 0..@rng.below(3) { text += @pick(@pieces) }
+  for _ in 0..@rng.below(max_pieces + 1) { text += @pick(@palette.pieces) }
   text
 }
 
 fn Drawer.value(edit self, usual: Kind) -> Value {
-  match if @one_in(20) { @pick(Kind.all) } else { usual } {
+  match if @palette.has_stray_kinds and @one_in(20) { @pick(Kind.all) } else { usual } {
     :number => :whole(@number())
     :text => :text(@text())
     :flag => :flag(@one_in(2))
@@ -90,27 +114,59 @@ fn Drawer.recipe(edit self, kind: Kind, depth: Int) -> Recipe {
     1..=2 => :or_default(@recipe(kind, depth - 1), @value(kind))
     3..=4 => :merge(@recipe(kind, depth - 1), @values(kind), @value(kind))
     5..=6 => :recode(@recipe(kind, depth - 1), Map.of(@values(kind), code => (code, @value(kind))))
-    _ if kind is :number =>
-      :scale(@recipe(kind, depth - 1), @pick(multipliers), @pick(divisors), @pick(Round.all))
-    _ if kind is :text =>
-      :join(List.filled_by(1 + @rng.below(5), _ => @recipe(kind, depth - 2)), @pick(separators))
+    _ if kind is :number => {
+      inner = @recipe(kind, depth - 1)
+      :scale(inner, @pick(@palette.multipliers), @pick(@palette.divisors), @pick(Round.all))
+    }
+    _ if kind is :text => {
+      part_depth = depth - @palette.join_depth
+      parts = List.filled_by(@pick(@palette.join_sizes), _ => @recipe(kind, part_depth))
+      :join(parts, @pick(separators))
+    }
     else => :join([@recipe(kind, depth - 1)], @pick(separators))
   }
 }
 
-// The query's values are taken from `samples`, which are in today's shape. Otherwise a bound would
-// seldom fall beside a large number, and joined text would seldom match.
+// No part of it is a merged or recoded join.
 // allow(may-not-terminate): `depth` counts down.
-pub fn Drawer.query(edit self, samples: [Record], depth: Int = 3) -> Query {
-  if depth <= 0 or @one_in(4) {
-    kind = @pick(Kind.all)
-    name = "{kind.name}0"
-    seen = samples.filter_map(sample => sample.get(name)) + [@value(kind)]
-    return :ask(name, @question(seen))
+pub fn Drawer.plain_join(edit self, depth: Int, field_count: Int) -> Recipe {
+  if depth <= 0 or @one_in(5) {
+    return if @one_in(4) { @recipe(:text, 1) } else { :stored("text{@rng.below(field_count)}") }
   }
 
-  if @one_in(3) { return :negated(@query(samples, depth - 1)) }
-  parts = List.filled_by(@pick([0, 1, 2, 2, 2, 3, 3, 4]), _ => @query(samples, depth - 1))
+  parts = List.filled_by(2, _ => @plain_join(depth - 1, field_count))
+  joined = Recipe.join(parts, @pick(separators))
+  if @one_in(8) { :or_default(joined, @value(:text)) } else { joined }
+}
+
+// The query's values are taken from `samples`, which are in today's shape. Otherwise a bound would
+// seldom fall beside a large number, and joined text would seldom match.
+pub fn Drawer.query(edit self, samples: [Record], depth: Int = 3) -> Query {
+  @nested(Kind.all, depth, (edit drawer, kind) => {
+    seen = samples.filter_map(sample => sample.get("{kind.name}0")) + [drawer.value(kind)]
+    drawer.question(seen)
+  })
+}
+
+// Asks about the fields of those kinds, with values that needn't be in any record.
+pub fn Drawer.blind_query(edit self, kinds: [Kind]) -> Query {
+  @nested(kinds, 3, (edit drawer, kind) => drawer.blind_question(kind))
+}
+
+// allow(may-not-terminate): `depth` counts down.
+fn Drawer.nested(
+  edit self,
+  kinds: [Kind],
+  depth: Int,
+  ask: fn(edit Drawer, Kind) -> Question,
+) -> Query {
+  if depth <= 0 or @one_in(4) {
+    kind = @pick(kinds)
+    return :ask("{kind.name}0", ask(edit self, kind))
+  }
+
+  if @one_in(3) { return :negated(@nested(kinds, depth - 1, ask)) }
+  parts = List.filled_by(@pick(@palette.group_sizes), _ => @nested(kinds, depth - 1, ask))
   if @one_in(2) { :all_of(parts) } else { :any_of(parts) }
 }
 
@@ -129,6 +185,21 @@ pub fn Drawer.large_set(edit self, samples: [Record]) -> Query {
   }
 
   if @one_in(2) { :negated(set) } else { set }
+}
+
+pub fn Drawer.blind_question(edit self, kind: Kind) -> Question {
+  require not @palette.has_large_numbers
+
+  match @rng.below(8) {
+    0 => :is_present
+    1..=2 => :one_of([@value(kind), @value(kind), :text(@text(4))])
+    _ if kind is :number => :between(@number(), @number() + 3)
+    3 => :starts_with(@text(3))
+    4 => :ends_with(@text(3))
+    5 => :contains(@text(3))
+    6 => :sorts_from(@text(3))
+    else => :sorts_before(@text(3))
+  }
 }
 
 fn Drawer.question(edit self, seen: [Value]) -> Question {
