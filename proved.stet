@@ -15,10 +15,10 @@ import ./src/value { PartialRecord }
 pub proof fn screen_loses_no_match(
   wanted: Condition,
   mapping: Mapping,
-  limit: Size,
+  max_splits: Size,
   record: Record,
 ) {
-  claim if rewrite(wanted, mapping, limit) returns plan
+  claim if rewrite(wanted, mapping, max_splits) returns plan
       and mapping.convert(record) returns converted {
     if wanted.matches(converted) { plan.screen.matches(record) }
   }
@@ -27,10 +27,10 @@ pub proof fn screen_loses_no_match(
 pub proof fn matches_are_the_same(
   wanted: Condition,
   mapping: Mapping,
-  limit: Size,
+  max_splits: Size,
   record: Record,
 ) {
-  claim if rewrite(wanted, mapping, limit) returns plan
+  claim if rewrite(wanted, mapping, max_splits) returns plan
       and mapping.convert(record) returns converted {
     wanted.matches(converted) == (plan.screen.matches(record) and plan.remainder.matches(converted))
   }
@@ -39,10 +39,10 @@ pub proof fn matches_are_the_same(
 pub proof fn select_finds_the_matches(
   wanted: Condition,
   mapping: Mapping,
-  limit: Size,
+  max_splits: Size,
   record: Record,
 ) {
-  claim if rewrite(wanted, mapping, limit) returns plan
+  claim if rewrite(wanted, mapping, max_splits) returns plan
       and mapping.convert(record) returns converted {
     plan.select(record) == if wanted.matches(converted) { some(converted) } else { none }
   }
@@ -51,10 +51,10 @@ pub proof fn select_finds_the_matches(
 pub proof fn unconvertible_record_is_never_a_match(
   wanted: Condition,
   mapping: Mapping,
-  limit: Size,
+  max_splits: Size,
   record: Record,
 ) {
-  claim if rewrite(wanted, mapping, limit) returns plan and not can_convert(mapping, record) {
+  claim if rewrite(wanted, mapping, max_splits) returns plan and not can_convert(mapping, record) {
     if plan.screen.matches(record) {
       plan.select(record) fails error and is_real(error, mapping, record)
     } else {
@@ -66,10 +66,10 @@ pub proof fn unconvertible_record_is_never_a_match(
 pub proof fn only_a_join_loosens_the_screen(
   wanted: Condition,
   mapping: Mapping,
-  limit: Size,
+  max_splits: Size,
   record: Record,
 ) {
-  claim if rewrite(wanted, mapping, limit) returns plan
+  claim if rewrite(wanted, mapping, max_splits) returns plan
       and mapping.convert(record) returns converted {
     if plan.is_exact() or names_no_join(wanted, mapping) {
       plan.screen.matches(record) == wanted.matches(converted)
@@ -77,8 +77,8 @@ pub proof fn only_a_join_loosens_the_screen(
   }
 }
 
-pub proof fn only_a_join_leaves_a_remainder(wanted: Condition, mapping: Mapping, limit: Size) {
-  claim if rewrite(wanted, mapping, limit) returns plan {
+pub proof fn only_a_join_leaves_a_remainder(wanted: Condition, mapping: Mapping, max_splits: Size) {
+  claim if rewrite(wanted, mapping, max_splits) returns plan {
     if names_no_join(wanted, mapping) { plan.is_exact() }
   }
 }
@@ -88,10 +88,10 @@ pub proof fn only_a_join_leaves_a_remainder(wanted: Condition, mapping: Mapping,
 pub proof fn screen_uses_every_unjoined_test(
   wanted: Condition,
   mapping: Mapping,
-  limit: Size,
+  max_splits: Size,
   record: Record,
 ) {
-  claim if rewrite(wanted, mapping, limit) returns plan
+  claim if rewrite(wanted, mapping, max_splits) returns plan
       and mapping.convert(record) returns converted {
     if plan.screen.matches(record) {
       can_give(wanted, true, with_joins_hidden(converted, mapping))
@@ -104,12 +104,12 @@ pub proof fn screen_enforces_each_unjoined_part(
   parts: List<Condition>,
   part: Condition,
   mapping: Mapping,
-  limit: Size,
+  max_splits: Size,
   record: Record,
 ) {
   require any given in parts { identical(given, part) }
   require names_no_join(part, mapping)
-  claim if rewrite(:all_of(parts), mapping, limit) returns plan
+  claim if rewrite(:all_of(parts), mapping, max_splits) returns plan
       and mapping.convert(record) returns converted {
     if plan.screen.matches(record) { part.matches(converted) }
   }
@@ -125,13 +125,13 @@ pub proof fn bound_passes_just_what_rounds_into_range(
   low: Int,
   high: Int,
   mapping: Mapping,
-  limit: Size,
+  max_splits: Size,
   record: Record,
 ) {
   claim if mapping.fields.get(name) is some(:scaled(:stored(old_name), scale))
       and record.get(old_name) is some(:whole(number))
       and mapping.convert(record) succeeds {
-    rewrite(field(name).between(low, high), mapping, limit).screen.matches(record)
+    rewrite(field(name).between(low, high), mapping, max_splits).screen.matches(record)
       == (low <= scaled(scale, number) <= high)
   }
 }
@@ -180,12 +180,12 @@ pub proof fn widths_change_nothing_for_short_texts(
 pub proof fn clause_loses_no_match(
   wanted: Condition,
   mapping: Mapping,
-  limit: Size,
+  max_splits: Size,
   table: Table,
   record: Record,
 ) {
   require fits_table(record, table)
-  claim if rewrite(wanted, mapping, limit) returns plan
+  claim if rewrite(wanted, mapping, max_splits) returns plan
       and where_clause(plan, table) succeeds
       and mapping.convert(record) returns converted {
     if wanted.matches(converted) {
@@ -193,7 +193,7 @@ pub proof fn clause_loses_no_match(
     }
   }
 
-  if rewrite(wanted, mapping, limit) returns plan {
+  if rewrite(wanted, mapping, max_splits) returns plan {
     clause_passes_what_the_screen_could(plan, table, record)
   }
 }
@@ -201,12 +201,12 @@ pub proof fn clause_loses_no_match(
 pub proof fn exact_clause_passes_only_matches(
   wanted: Condition,
   mapping: Mapping,
-  limit: Size,
+  max_splits: Size,
   table: Table,
   record: Record,
 ) {
   require fits_table(record, table)
-  claim if rewrite(wanted, mapping, limit) returns plan
+  claim if rewrite(wanted, mapping, max_splits) returns plan
       and where_clause(plan, table) returns clause
       and mapping.convert(record) returns converted {
     if clause.is_exact and selects(filter_for(settle(plan.screen, table), table), table, record) {
@@ -214,7 +214,7 @@ pub proof fn exact_clause_passes_only_matches(
     }
   }
 
-  if rewrite(wanted, mapping, limit) returns plan {
+  if rewrite(wanted, mapping, max_splits) returns plan {
     clause_passes_what_the_screen_could(plan, table, record)
   }
 }

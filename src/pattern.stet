@@ -9,8 +9,8 @@ pub data Pattern { text: Text, is_at_start: Bool = false, is_at_end: Bool = fals
 pub data Split { left: Test, right: Test }
 
 // Returns a split for each place where the separator can fall, or none if there are more than
-// `limit`. A match that's wholly inside one side isn't among them.
-pub fn Pattern.splits(self, separator: Str, limit: Int) -> List<Split>? {
+// `max_splits`. A match that's wholly inside one side isn't among them.
+pub fn Pattern.splits(self, separator: Str, max_splits: Int) -> List<Split>? {
   claim if result is some(splits) {
     every head: Text, tail: Text {
       is_found(self, head.bytes + separator + tail)
@@ -25,7 +25,7 @@ pub fn Pattern.splits(self, separator: Str, limit: Int) -> List<Split>? {
     }
 
     split = @split_at(separator, offset) else continue
-    if splits.size >= limit { return none }
+    if splits.size >= max_splits { return none }
     splits.push(split)
   }
 

@@ -25,7 +25,7 @@ test "an empty separator falls between characters, and never inside one" {
   expect described(whole("é"), "") == [`= "" | = "é"`, `= "é" | = ""`]
 }
 
-test "there's no answer beyond the limit" {
+test "there's no answer beyond max_splits" {
   expect whole("a b c").splits(" ", 2) is not none
   expect whole("a b c").splits(" ", 1) is none
 }

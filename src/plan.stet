@@ -20,7 +20,7 @@ pub UnknownField is Shown {
   fn text(self) -> Text { "today's shape has no field named {@name}" }
 }
 
-pub fn make_plan(wanted: Condition, mapping: Mapping, budget: Size) -> Plan fails UnknownField {
+pub fn make_plan(wanted: Condition, mapping: Mapping, max_splits: Size) -> Plan fails UnknownField {
   claim succeeds == names_known_fields(wanted, mapping)
   claim if fails UnknownField { name } { mentions(wanted, name) and not mapping.fields.has(name) }
   claim if succeeds { identical(result.mapping, mapping) }
@@ -32,7 +32,7 @@ pub fn make_plan(wanted: Condition, mapping: Mapping, budget: Size) -> Plan fail
   check_fields(wanted, mapping)
 
   requirements = members(simplify(wanted), is_any: false)
-  divisions = requirements.map(part => divide(part, mapping, budget))
+  divisions = requirements.map(part => divide(part, mapping, max_splits))
   screen = intersection(divisions.map(part => part.screen))
   remainder = intersection(divisions.map(part => part.remainder))
   Plan { screen, remainder, mapping }
@@ -84,18 +84,18 @@ type Division { screen: Condition, remainder: Condition }
 
 // The truth lies between the narrow condition and the wide one. So if those are the same, nothing
 // is left to check.
-fn divide(wanted: Condition, mapping: Mapping, budget: Size) -> Division {
+fn divide(wanted: Condition, mapping: Mapping, max_splits: Size) -> Division {
   proved require names_known_fields(wanted, mapping)
   claim divides(wanted, mapping, result.screen, result.remainder)
   claim is_tight(wanted, mapping, result.screen)
   claim if names_no_join(wanted, mapping) { result.remainder.is_constant(true) }
 
-  wide = simplify(push(wanted, mapping, :wide, budget))
+  wide = simplify(push(wanted, mapping, :wide, max_splits))
   if not reaches_join(wanted, mapping) {
     return Division { screen: wide, remainder: Condition.constant(true) }
   }
 
-  narrow = simplify(push(wanted, mapping, :narrow, budget))
+  narrow = simplify(push(wanted, mapping, :narrow, max_splits))
   prove every record: Record {
     if wide == narrow { holds(wide, record) == holds(narrow, record) }
   } by {
@@ -116,7 +116,7 @@ fn reaches_join(condition: Condition, mapping: Mapping) -> Bool {
   }
 }
 
-fn push(condition: Condition, mapping: Mapping, lean: Lean, budget: Size) -> Condition {
+fn push(condition: Condition, mapping: Mapping, lean: Lean, max_splits: Size) -> Condition {
   proved require names_known_fields(condition, mapping)
   claim every record: Record, converted: Record {
     if converts_to(mapping, record, converted) {
@@ -139,11 +139,11 @@ fn push(condition: Condition, mapping: Mapping, lean: Lean, budget: Size) -> Con
   match condition {
     :field(name, test) => {
       source = mapping.fields.get(name) else panic("check_fields has passed every name")
-      push_test(source, test, lean, budget)
+      push_test(source, test, lean, max_splits)
     }
-    :negated(inner) => :negated(push(inner, mapping, lean.opposite(), budget))
-    :all_of(parts) => :all_of(parts.map(part => push(part, mapping, lean, budget)))
-    :any_of(parts) => :any_of(parts.map(part => push(part, mapping, lean, budget)))
+    :negated(inner) => :negated(push(inner, mapping, lean.opposite(), max_splits))
+    :all_of(parts) => :all_of(parts.map(part => push(part, mapping, lean, max_splits)))
+    :any_of(parts) => :any_of(parts.map(part => push(part, mapping, lean, max_splits)))
   }
 }
 

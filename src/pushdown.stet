@@ -49,10 +49,10 @@ fn recodes_a_join(source: Source) -> Bool {
   }
 }
 
-// `budget` limits the ways in which one text is split. Each split of a join is split again by the
-// joins inside it, so they share the budget, or the condition could grow exponentially.
+// `max_splits` limits the ways in which one text is split. Each split of a join is split again by
+// the joins inside it, so they share it, or the condition could grow exponentially.
 // allow(deep-input): it only goes as deep as the source does.
-pub fn push_test(source: Source, test: Test, lean: Lean, budget: Size) -> Condition {
+pub fn push_test(source: Source, test: Test, lean: Lean, max_splits: Size) -> Condition {
   claim terminates
   claim every record: Record {
     if is_convertible(source, record) {
@@ -72,35 +72,35 @@ pub fn push_test(source: Source, test: Test, lean: Lean, budget: Size) -> Condit
     :stored(name) => :field(name, copy test)
     :constant(value) => Condition.constant(test.accepts(value))
     :defaulted(inner, fallback) => {
-      given = push_test(inner, test, lean, budget)
+      given = push_test(inner, test, lean, max_splits)
       if test.accepts(fallback) { either(given, absence(inner)) } else { given }
     }
-    :scaled(inner, scale) => push_any(inner, unscaled(test, scale), lean, budget)
+    :scaled(inner, scale) => push_any(inner, unscaled(test, scale), lean, max_splits)
     :recoded(inner, codes) => {
       if test is :one_of(values) {
-        return push_test(inner, :one_of(decoded(values, codes)), lean, budget)
+        return push_test(inner, :one_of(decoded(values, codes)), lean, max_splits)
       }
 
-      gained = push_test(inner, :one_of(flipped(test, codes, to: true)), lean, budget)
-      lost = push_test(inner, :one_of(flipped(test, codes, to: false)), lean.opposite(), budget)
-      either(gained, both(push_test(inner, test, lean, budget), :negated(lost)))
+      gained = push_test(inner, :one_of(flipped(test, codes, to: true)), lean, max_splits)
+      lost = push_test(inner, :one_of(flipped(test, codes, to: false)), lean.opposite(), max_splits)
+      either(gained, both(push_test(inner, test, lean, max_splits), :negated(lost)))
     }
     :joined(left, separator, right) => match test {
       :between(_, _) => Condition.constant(false)
       :one_of(values) if values.size > 1 and not recodes_a_join(source) => {
         tests = subsets_for(source, values)
-        :any_of(tests.map(alike => push_join(left, separator, right, alike, lean, budget)))
+        :any_of(tests.map(alike => push_join(left, separator, right, alike, lean, max_splits)))
       }
       :sorts_before(bound) => {
-        later = push_join(left, separator, right, :sorts_from(bound), lean.opposite(), budget)
+        later = push_join(left, separator, right, :sorts_from(bound), lean.opposite(), max_splits)
         both(presence(source), :negated(later))
       }
-      else => push_join(left, separator, right, test, lean, budget)
+      else => push_join(left, separator, right, test, lean, max_splits)
     }
   }
 }
 
-fn push_any(source: Source, tests: [Test], lean: Lean, budget: Size) -> Condition {
+fn push_any(source: Source, tests: [Test], lean: Lean, max_splits: Size) -> Condition {
   claim every record: Record {
     if is_convertible(source, record) {
       approximates(lean, has_no_join(source), holds(result, record), any test in tests {
@@ -109,7 +109,7 @@ fn push_any(source: Source, tests: [Test], lean: Lean, budget: Size) -> Conditio
     }
   }
 
-  :any_of(tests.map(test => push_test(source, test, lean, budget)))
+  :any_of(tests.map(test => push_test(source, test, lean, max_splits)))
 }
 
 fn push_join(
@@ -118,7 +118,7 @@ fn push_join(
   right: Source,
   test: Test,
   lean: Lean,
-  budget: Size,
+  max_splits: Size,
 ) -> Condition {
   claim every record: Record {
     if is_convertible(left, record)
@@ -133,14 +133,14 @@ fn push_join(
     }
   }
 
-  seam = Seam.of(test, separator, budget)
+  seam = Seam.of(test, separator, max_splits)
 
   // A set's texts usually come here in groups that split alike, so each spends what it would alone.
   // But a recoding turns one text into many, so if those will be split again, every split has to be
   // paid for.
   is_multiplied = recodes_a_join(left) or recodes_a_join(right)
   spent = if is_multiplied { seam.splits.size } else { seam.branching }
-  share = budget / (spent + 1)
+  share = max_splits / (spent + 1)
 
   // Where one side is missing, the joined text is just the other.
   on_left = push_test(left, test, lean, share)
@@ -159,7 +159,7 @@ fn push_splits(
   right: Source,
   splits: [Split],
   lean: Lean,
-  budget: Size,
+  max_splits: Size,
 ) -> Condition {
   claim every record: Record {
     if is_convertible(left, record) and is_convertible(right, record) {
@@ -172,8 +172,8 @@ fn push_splits(
   :any_of(
     splits.map(
       split => both(
-        push_test(left, split.left, lean, budget),
-        push_test(right, split.right, lean, budget),
+        push_test(left, split.left, lean, max_splits),
+        push_test(right, split.right, lean, max_splits),
       )
     )
   )

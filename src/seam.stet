@@ -21,21 +21,22 @@ pub fn is_left_enough(test: Test) -> Bool {
 // Text that passes still does, whatever is added before it.
 pub fn is_right_enough(test: Test) -> Bool { test is :ends_with(_) | :contains(_) }
 
-// No text is split in more than `limit` ways. If it would take more, the seam lets everything in.
-pub fn Seam.of(test: Test, separator: Str, limit: Size) -> Seam {
+// No text is split in more than `max_splits` ways. If it would take more, the seam lets everything
+// in.
+pub fn Seam.of(test: Test, separator: Str, max_splits: Size) -> Seam {
   claim every head: Text, tail: Text { describes(result, test, head, separator, tail) }
 
   found = match test {
-    :one_of(values) => for_values(values.keys(), separator, limit)
-    :starts_with(text) => for_pattern(Pattern { text, is_at_start: true }, separator, limit)
-    :ends_with(text) => for_pattern(Pattern { text, is_at_end: true }, separator, limit)
-    :contains(text) => for_pattern(Pattern { text }, separator, limit)
+    :one_of(values) => for_values(values.keys(), separator, max_splits)
+    :starts_with(text) => for_pattern(Pattern { text, is_at_start: true }, separator, max_splits)
+    :ends_with(text) => for_pattern(Pattern { text, is_at_end: true }, separator, max_splits)
+    :contains(text) => for_pattern(Pattern { text }, separator, max_splits)
     :sorts_from(bound) => {
       prove every head: Text, tail: Text { keeps_order(head, separator, tail, bound) } by {
         appending_keeps_order(head, separator, tail, bound)
       }
 
-      for_bound(bound, limit)
+      for_bound(bound, max_splits)
     }
     :present | :between(_, _) | :sorts_before(_) => none
   }
@@ -44,7 +45,7 @@ pub fn Seam.of(test: Test, separator: Str, limit: Size) -> Seam {
     else Seam { splits: [Split { left: :present, right: :present }], is_exact: false, branching: 0 }
 }
 
-fn for_pattern(pattern: Pattern, separator: Str, limit: Size) -> Seam? {
+fn for_pattern(pattern: Pattern, separator: Str, max_splits: Size) -> Seam? {
   claim if result is some(seam) {
     every head: Text, tail: Text {
       is_found(pattern, head.bytes + separator + tail)
@@ -52,11 +53,11 @@ fn for_pattern(pattern: Pattern, separator: Str, limit: Size) -> Seam? {
     }
   }
 
-  splits = try pattern.splits(separator, limit)
+  splits = try pattern.splits(separator, max_splits)
   Seam { branching: splits.size, splits, is_exact: true }
 }
 
-fn for_values(values: [Value], separator: Str, limit: Size) -> Seam? {
+fn for_values(values: [Value], separator: Str, max_splits: Size) -> Seam? {
   claim if result is some(seam) {
     every head: Text, tail: Text {
       any_split_passes(seam.splits, head, tail) == has_text(values, head.bytes + separator + tail)
@@ -66,7 +67,7 @@ fn for_values(values: [Value], separator: Str, limit: Size) -> Seam? {
   var seam = Seam { splits: [], is_exact: true, branching: 0 }
   for value in values {
     :text(text) = value else continue
-    splits = try Pattern { text, is_at_start: true, is_at_end: true }.splits(separator, limit)
+    splits = try Pattern { text, is_at_start: true, is_at_end: true }.splits(separator, max_splits)
     seam.branching = max(seam.branching, splits.size)
     seam.splits.append(splits)
   }
@@ -75,7 +76,7 @@ fn for_values(values: [Value], separator: Str, limit: Size) -> Seam? {
 }
 
 // A left side that sorts before the bound can only be carried past it if it's the bound's prefix.
-fn for_bound(bound: Str, limit: Size) -> Seam? {
+fn for_bound(bound: Str, max_splits: Size) -> Seam? {
   claim if result is some(seam) {
     not seam.is_exact and every head: Text, tail: Text {
       if head.size < bound.size and bound.starts_with(head) {
@@ -84,7 +85,7 @@ fn for_bound(bound: Str, limit: Size) -> Seam? {
     }
   }
 
-  if bound.char_count() > limit { return none }
+  if bound.char_count() > max_splits { return none }
 
   split = Split { left: :one_of(proper_prefixes(bound)), right: :present }
   Seam { splits: [split], is_exact: false, branching: 1 }
