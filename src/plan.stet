@@ -2,8 +2,9 @@
 
 import ./condition { Condition, can_give, equal_conditions_agree, holds, mentions }
 import ./mapping { ConversionError, Mapping, can_convert, converts_to, is_real }
-import ./pushdown { Lean, approximates, has_no_join, is_joined, push_test }
+import ./pushdown { Lean, approximates, push_test }
 import ./simplify { members, simplify }
+import ./source { has_no_join, is_joined }
 import ./value { PartialRecord, Record }
 
 pub type Plan {

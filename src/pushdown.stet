@@ -1,13 +1,14 @@
 // Pushes one test backward through a source, to get a condition on the old record.
 
+import ./allowance { Allowance }
 import ./condition { Condition, both, either, holds }
 import ./pattern { Split }
 import ./scale { Scale, preimage }
 import ./seam { Seam, is_left_enough, is_right_enough }
 import ./source {
-  Source, can_join, can_scale, is_convertible, joined_value, recoded_value, scaled_value, value_of,
+  Source, can_join, can_scale, has_no_join, is_convertible, joined_value, recoded_value,
+  scaled_value, value_of,
 }
-import ./subsets { subsets_for }
 import ./value { Record, Test, Value, passes }
 
 // Which way a condition errs where it can't be exact. A wide one may let in extra records, and a
@@ -22,35 +23,7 @@ pub spec fn approximates(lean: Lean, is_exact: Bool, answer: Bool, truth: Bool) 
   answer == truth or not is_exact and answer == (lean is :wide)
 }
 
-pub spec fn has_no_join(source: Source) -> Bool {
-  match source {
-    :stored(_) | :constant(_) => true
-    :defaulted(inner, _) | :scaled(inner, _) | :recoded(inner, _) => has_no_join(inner)
-    :joined(_, _, _) => false
-  }
-}
-
-pub fn is_joined(source: Source) -> Bool {
-  claim result != has_no_join(source)
-
-  match source {
-    :stored(_) | :constant(_) => false
-    :defaulted(inner, _) | :scaled(inner, _) | :recoded(inner, _) => is_joined(inner)
-    :joined(_, _, _) => true
-  }
-}
-
-fn recodes_a_join(source: Source) -> Bool {
-  match source {
-    :stored(_) | :constant(_) => false
-    :defaulted(inner, _) | :scaled(inner, _) => recodes_a_join(inner)
-    :recoded(inner, _) => is_joined(inner)
-    :joined(left, _, right) => recodes_a_join(left) or recodes_a_join(right)
-  }
-}
-
-// `max_splits` limits the ways in which one text is split. Each split of a join is split again by
-// the joins inside it, so they share it, or the condition could grow exponentially.
+// allowance.stet says how the joins spend `max_splits`.
 // allow(deep-input): it only goes as deep as the source does.
 pub fn push_test(source: Source, test: Test, lean: Lean, max_splits: Size) -> Condition {
   claim terminates
@@ -85,17 +58,18 @@ pub fn push_test(source: Source, test: Test, lean: Lean, max_splits: Size) -> Co
       lost = push_test(inner, :one_of(flipped(test, codes, to: false)), lean.opposite(), max_splits)
       either(gained, both(push_test(inner, test, lean, max_splits), :negated(lost)))
     }
-    :joined(left, separator, right) => match test {
-      :between(_, _) => Condition.constant(false)
-      :one_of(values) if values.size > 1 and not recodes_a_join(source) => {
-        tests = subsets_for(source, values)
-        :any_of(tests.map(alike => push_join(left, separator, right, alike, lean, max_splits)))
+    :joined(left, separator, right) => {
+      allowance = Allowance(source, max_splits)
+      match test {
+        :between(_, _) => Condition.constant(false)
+        :sorts_before(bound) => {
+          later = push_join(left, separator, right, :sorts_from(bound), lean.opposite(), allowance)
+          both(presence(source), :negated(later))
+        }
+        _ if allowance.subsets(source, test) is some(subsets) =>
+          :any_of(subsets.map(subset => push_join(left, separator, right, subset, lean, allowance)))
+        else => push_join(left, separator, right, test, lean, allowance)
       }
-      :sorts_before(bound) => {
-        later = push_join(left, separator, right, :sorts_from(bound), lean.opposite(), max_splits)
-        both(presence(source), :negated(later))
-      }
-      else => push_join(left, separator, right, test, lean, max_splits)
     }
   }
 }
@@ -118,7 +92,7 @@ fn push_join(
   right: Source,
   test: Test,
   lean: Lean,
-  max_splits: Size,
+  allowance: Allowance,
 ) -> Condition {
   claim every record: Record {
     if is_convertible(left, record)
@@ -133,25 +107,19 @@ fn push_join(
     }
   }
 
-  seam = Seam.of(test, separator, max_splits)
-
-  // A set's texts usually come here in groups that split alike, so each spends what it would alone.
-  // But a recoding turns one text into many, so if those will be split again, every split has to be
-  // paid for.
-  is_multiplied = recodes_a_join(left) or recodes_a_join(right)
-  spent = if is_multiplied { seam.splits.size } else { seam.branching }
-  share = max_splits / (spent + 1)
+  seam = Seam.of(test, separator, allowance.max_splits)
+  max_splits = allowance.share_after(seam)
 
   // Where one side is missing, the joined text is just the other.
-  on_left = push_test(left, test, lean, share)
-  on_right = push_test(right, test, lean, share)
+  on_left = push_test(left, test, lean, max_splits)
+  on_right = push_test(right, test, lean, max_splits)
   on_one_side = either(
     if is_left_enough(test) { on_left } else { both(on_left, absence(right)) },
     if is_right_enough(test) { on_right } else { both(absence(left), on_right) },
   )
 
   if lean is :narrow and not seam.is_exact { return on_one_side }
-  either(push_splits(left, right, seam.splits, lean, share), on_one_side)
+  either(push_splits(left, right, seam.splits, lean, max_splits), on_one_side)
 }
 
 fn push_splits(

@@ -9,8 +9,8 @@ pub data Seam {
   splits: List<Split>,
   // If this is false, sides may pass a split although their joined text fails the test.
   is_exact: Bool,
-  // The most splits that any one text gave.
-  branching: Size,
+  // The most splits that any one text gave. It's 0 if there were too many to list.
+  most_for_one_text: Size,
 }
 
 // Text that passes still does, whatever is added after it.
@@ -41,8 +41,11 @@ pub fn Seam.of(test: Test, separator: Str, max_splits: Size) -> Seam {
     :present | :between(_, _) | :sorts_before(_) => none
   }
 
-  found
-    else Seam { splits: [Split { left: :present, right: :present }], is_exact: false, branching: 0 }
+  found else Seam {
+    splits: [Split { left: :present, right: :present }],
+    is_exact: false,
+    most_for_one_text: 0,
+  }
 }
 
 fn for_pattern(pattern: Pattern, separator: Str, max_splits: Size) -> Seam? {
@@ -54,7 +57,7 @@ fn for_pattern(pattern: Pattern, separator: Str, max_splits: Size) -> Seam? {
   }
 
   splits = try pattern.splits(separator, max_splits)
-  Seam { branching: splits.size, splits, is_exact: true }
+  Seam { most_for_one_text: splits.size, splits, is_exact: true }
 }
 
 fn for_values(values: [Value], separator: Str, max_splits: Size) -> Seam? {
@@ -64,11 +67,11 @@ fn for_values(values: [Value], separator: Str, max_splits: Size) -> Seam? {
     }
   }
 
-  var seam = Seam { splits: [], is_exact: true, branching: 0 }
+  var seam = Seam { splits: [], is_exact: true, most_for_one_text: 0 }
   for value in values {
     :text(text) = value else continue
     splits = try Pattern { text, is_at_start: true, is_at_end: true }.splits(separator, max_splits)
-    seam.branching = max(seam.branching, splits.size)
+    seam.most_for_one_text = max(seam.most_for_one_text, splits.size)
     seam.splits.append(splits)
   }
 
@@ -88,7 +91,7 @@ fn for_bound(bound: Str, max_splits: Size) -> Seam? {
   if bound.char_count() > max_splits { return none }
 
   split = Split { left: :one_of(proper_prefixes(bound)), right: :present }
-  Seam { splits: [split], is_exact: false, branching: 1 }
+  Seam { splits: [split], is_exact: false, most_for_one_text: 1 }
 }
 
 fn proper_prefixes(text: Str) -> Set<Value> {

@@ -103,6 +103,24 @@ internal fn Source.evaluate(self, record: Record) -> Value? fails Problem {
   }
 }
 
+pub spec fn has_no_join(source: Source) -> Bool {
+  match source {
+    :stored(_) | :constant(_) => true
+    :defaulted(inner, _) | :scaled(inner, _) | :recoded(inner, _) => has_no_join(inner)
+    :joined(_, _, _) => false
+  }
+}
+
+pub fn is_joined(source: Source) -> Bool {
+  claim result != has_no_join(source)
+
+  match source {
+    :stored(_) | :constant(_) => false
+    :defaulted(inner, _) | :scaled(inner, _) | :recoded(inner, _) => is_joined(inner)
+    :joined(_, _, _) => true
+  }
+}
+
 pub spec fn is_convertible(source: Source, record: Record) -> Bool {
   match source {
     :stored(_) | :constant(_) => true
