@@ -43,7 +43,7 @@ fn compare(count: Int, has_widths: Bool) {
     // With only a few pieces at a time, texts often have some in common.
     var chooser = Drawer(u32(seed))
     pieces: List<Text> = ["a", " ", chooser.pick(awkward_pieces), chooser.pick(awkward_pieces)]
-    var drawer = Drawer(u32(seed), Palette { ..full_palette, pieces })
+    var drawer = Drawer(u32(seed), Palette { ..copy full_palette, pieces })
     store = draw_store(edit drawer, has_widths)
     searches = List.filled_by(44, at => draw_search(edit drawer, store, is_large_set: at >= 40))
     for at, rows in store.database.select_each(searches.map(search => search.clause.sql)) {
