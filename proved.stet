@@ -1,15 +1,15 @@
 // The package's promises, stated with the calls that its users make.
 
 import ./backfilter { Condition, Mapping, Plan, Record, Table, Value, field, rewrite, where_clause }
+import ./src/clause { clause_filter }
 import ./src/columns { fills_no_column, fits_table }
 import ./src/condition {
   can_give, hiding_keeps_the_true_answer, hiding_other_fields_changes_nothing, mentions,
 }
-import ./src/filter { filter_for, is_whole_for, selects }
+import ./src/filter { is_whole_for, selects }
 import ./src/mapping { can_convert, is_real }
 import ./src/plan { names_no_join, with_joins_hidden }
 import ./src/scale { scaled }
-import ./src/settle { settle }
 import ./src/value { PartialRecord }
 
 pub proof fn screen_loses_no_match(
@@ -84,7 +84,7 @@ pub proof fn only_a_join_leaves_a_remainder(wanted: Condition, mapping: Mapping,
 }
 
 // However a condition mixes joined fields with others, the screen excludes every record that the
-// others rule out.
+// others rule out. So a bound on kilos is enforced even beside a test of a joined name.
 pub proof fn screen_uses_every_unjoined_test(
   wanted: Condition,
   mapping: Mapping,
@@ -99,27 +99,7 @@ pub proof fn screen_uses_every_unjoined_test(
   }
 }
 
-// The commonest case of that, as in README.md's example: a bound on kilos beside a test of a name.
-pub proof fn screen_enforces_each_unjoined_part(
-  parts: List<Condition>,
-  part: Condition,
-  mapping: Mapping,
-  max_splits: Size,
-  record: Record,
-) {
-  require any given in parts { identical(given, part) }
-  require names_no_join(part, mapping)
-  claim if rewrite(:all_of(parts), mapping, max_splits) returns plan
-      and mapping.convert(record) returns converted {
-    if plan.screen.matches(record) { part.matches(converted) }
-  }
-
-  if mapping.convert(record) returns converted {
-    hiding_other_fields_changes_nothing(part, true, with_joins_hidden(converted, mapping))
-  }
-}
-
-// Rule 3 in plain arithmetic, whatever else the mapping holds.
+// The rule on rounded bounds in plain arithmetic, whatever else the mapping holds.
 pub proof fn bound_passes_just_what_rounds_into_range(
   name: Text,
   low: Int,
@@ -138,21 +118,24 @@ pub proof fn bound_passes_just_what_rounds_into_range(
 
 // A proof can't see what SQLite does. So the next four are about the filter that a clause spells
 // out, on the row that the table has for a record.
+spec fn is_selected(plan: Plan, table: Table, record: Record) -> Bool {
+  selects(clause_filter(plan, table), table, record)
+}
+
 pub proof fn clause_passes_what_the_screen_could(plan: Plan, table: Table, record: Record) {
   require fits_table(record, table)
 
-  spec is_selected = selects(filter_for(settle(plan.screen, table), table), table, record)
   spec is_whole = is_whole_for(plan.screen, table, record)
 
   claim if where_clause(plan, table) returns clause {
     could_pass =
       can_give(plan.screen, true, PartialRecord { record, hidden: clause.fields_without_column })
-    if could_pass or is_whole { is_selected == could_pass }
+    if could_pass or is_whole { is_selected(plan, table, record) == could_pass }
   }
 
   claim if where_clause(plan, table) returns clause {
     if clause.fields_without_column.is_empty() and is_whole or plan.screen.matches(record) {
-      is_selected == plan.screen.matches(record)
+      is_selected(plan, table, record) == plan.screen.matches(record)
     }
   }
 
@@ -172,8 +155,7 @@ pub proof fn widths_change_nothing_for_short_texts(
   require identical(narrow.columns, wide.columns) and wide.widths.is_empty()
   require fits_table(record, narrow) and fills_no_column(record, narrow)
   claim if where_clause(plan, narrow) succeeds and where_clause(plan, wide) succeeds {
-    selects(filter_for(settle(plan.screen, narrow), narrow), narrow, record)
-      == selects(filter_for(settle(plan.screen, wide), wide), wide, record)
+    is_selected(plan, narrow, record) == is_selected(plan, wide, record)
   }
 }
 
@@ -188,9 +170,7 @@ pub proof fn clause_loses_no_match(
   claim if rewrite(wanted, mapping, max_splits) returns plan
       and where_clause(plan, table) succeeds
       and mapping.convert(record) returns converted {
-    if wanted.matches(converted) {
-      selects(filter_for(settle(plan.screen, table), table), table, record)
-    }
+    if wanted.matches(converted) { is_selected(plan, table, record) }
   }
 
   if rewrite(wanted, mapping, max_splits) returns plan {
@@ -209,9 +189,7 @@ pub proof fn exact_clause_passes_only_matches(
   claim if rewrite(wanted, mapping, max_splits) returns plan
       and where_clause(plan, table) returns clause
       and mapping.convert(record) returns converted {
-    if clause.is_exact and selects(filter_for(settle(plan.screen, table), table), table, record) {
-      wanted.matches(converted)
-    }
+    if clause.is_exact and is_selected(plan, table, record) { wanted.matches(converted) }
   }
 
   if rewrite(wanted, mapping, max_splits) returns plan {

@@ -38,8 +38,12 @@ pub fn make_clause(plan: Plan, table: Table) -> Clause fails NestedTooDeeply {
   fields_without_column = names.keys().filter(name => not table.columns.has(name)).sorted()
   has_width = names.any(name => table.widths.has(name))
   is_exact = fields_without_column.is_empty() and not has_width and plan.is_exact()
-  filter = filter_for(settle(plan.screen, table), table)
-  Clause { sql: sql_for(filter, table), fields_without_column, is_exact }
+  Clause { sql: sql_for(clause_filter(plan, table), table), fields_without_column, is_exact }
+}
+
+// The filter that the plan's clause spells out in SQL. proved.stet's claims are about this.
+pub fn clause_filter(plan: Plan, table: Table) -> Filter {
+  filter_for(settle(plan.screen, table), table)
 }
 
 // Gathering can add levels, and that mustn't get a clause refused.
