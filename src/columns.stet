@@ -14,6 +14,9 @@ internal fn Kind.can_hold(self, value: Value) -> Bool {
   }
 }
 
+// Returns the next text in order that a column can hold. Any that sorts between the two has NUL.
+pub fn first_storable_after(text: Str) -> Text { text + "\x01" }
+
 // NULL is a missing field.
 pub data Column { name: Text, kind: Kind, is_nullable: Bool }
 

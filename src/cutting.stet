@@ -2,8 +2,12 @@
 
 import ./columns { Width }
 
-// A short text compares with a cut one as it would with the whole. Any other text's start passes
-// where the text does.
+// A text that's shorter than the width is kept whole. As a prefix or a bound, the wanted text gives
+// the same answer for it whether or not it's cut. And the short text can't contain or end with a
+// wanted one that fills the width.
+//
+// If any other text has the wanted prefix, or sorts from the wanted bound, so it does once both
+// are cut.
 pub spec fn compares_alike_when_cut(text: Str, wanted: Str, width: Width) -> Bool {
   (start, cut_wanted) = (text.first_chars(width), wanted.first_chars(width))
   if text.char_count() < width {

@@ -1,7 +1,7 @@
 // Turns a condition on whole records into one on rows, whose columns may hold just a text's start.
 
 import ./atom { Atom, allows, atom_holds }
-import ./columns { Table, Width, fills, held }
+import ./columns { Table, Width, fills, first_storable_after, held }
 import ./condition { Condition, holds, mentions }
 import ./cutting {
   compares_alike_when_cut, cutting_keeps_comparisons, is_bounded_alike, long_bounds_compare_alike,
@@ -24,6 +24,8 @@ pub type Filter =
   | listed(Listing)
   | all_of(List<Filter>)
   | any_of(List<Filter>)
+
+fn Filter.every_row() -> Filter { :all_of([]) }
 
 // True if the filter passes the row that the table has for this record.
 pub spec fn selects(filter: Filter, table: Table, record: Record) -> Bool {
@@ -96,7 +98,7 @@ fn grouped(is_any: Bool, take parts: List<Filter>) -> Filter {
   }
 
   if is_any {
-    return if parts.any(part => part is :all_of([])) { :all_of([]) } else { :any_of(parts) }
+    return if parts.any(part => part is :all_of([])) { Filter.every_row() } else { :any_of(parts) }
   }
 
   parts.retain(part => part is not :all_of([]))
@@ -121,46 +123,52 @@ fn cut(atom: Atom, width: Width) -> Filter {
   }
 
   // Wanted texts that the column can't tell apart give the same test, so a clause has it just once.
-  test: Test = match (atom.test, atom.is_negated) {
-    (:one_of(values), false) => in_order(values.map(value => start_of(value, width)))
-    (:starts_with(prefix), false) => :starts_with(prefix.first_chars(width))
-    (:sorts_from(bound), false) => :sorts_from(bound.first_chars(width))
-    (:sorts_before(bound), true) => :sorts_before(bound.first_chars(width))
+  match (atom.test, atom.is_negated) {
+    (:one_of(values), false) =>
+      with_test(atom, sorted_set(values.map(value => start_of(value, width))))
+    (:starts_with(prefix), false) => with_test(atom, :starts_with(prefix.first_chars(width)))
+    (:sorts_from(bound), false) => with_test(atom, :sorts_from(bound.first_chars(width)))
+    (:sorts_before(bound), true) => with_test(atom, :sorts_before(bound.first_chars(width)))
 
     // A row that holds the start of an unwanted text may go on differently.
-    (:one_of(values), true) => in_order(values.keys().filter(value => is_short(value, width)))
-    (:starts_with(text) | :contains(text), true) if text.char_count() > width => Test.impossible()
-    (:ends_with(suffix), true) if suffix.char_count() >= width => Test.impossible()
+    (:one_of(values), true) => {
+      short = values.keys().filter(value => is_short(value, width))
+      if short.is_empty() { Filter.every_row() } else { with_test(atom, sorted_set(short)) }
+    }
+    (:starts_with(text) | :contains(text), true) if text.char_count() > width => Filter.every_row()
+    (:ends_with(suffix), true) if suffix.char_count() >= width => Filter.every_row()
 
     // A row that holds a long bound's start may sort before it.
     (:sorts_before(bound), false) if bound.char_count() > width =>
-      :sorts_before(after_start(bound, width))
+      with_test(atom, :sorts_before(after_start(bound, width)))
     (:sorts_from(bound), true) if bound.char_count() > width =>
-      :sorts_from(after_start(bound, width))
+      with_test(atom, :sorts_from(after_start(bound, width)))
 
     // What was cut off could decide these.
     (:ends_with(text) | :contains(text), false) if text.char_count() >= width =>
-      return :full(atom.field, width)
-    (:ends_with(_), _) | (:contains(_), false) => return :atom_or_full(atom, width)
+      :full(atom.field, width)
+    (:ends_with(_), _) | (:contains(_), false) => :atom_or_full(atom, width)
 
     // Whenever a text passes one of the others, so does its start.
-    else => return :atom(atom)
+    else => :atom(atom)
   }
-
-  if atom.is_negated and test == Test.impossible() { return :all_of([]) }
-  :atom(Atom { ..atom, test })
 }
 
-fn in_order(values: [Value]) -> Test {
+// The result is still negated if the atom is.
+fn with_test(atom: Atom, take test: Test) -> Filter { :atom(Atom { ..atom, test }) }
+
+// A clause only drops a repeated test if its SQL is the same, and that lists a set's values in the
+// set's own order. So sets that are equal once they're cut have to be in the same order too.
+fn sorted_set(values: [Value]) -> Test {
   :one_of(Set.of(values.sorted_by(value => value_key(value))))
 }
 
-// Returns the first text without NUL that sorts after the bound's start.
+// Returns an upper bound that lets in the start of this one, and nothing that sorts after it.
 fn after_start(bound: Str, width: Width) -> Text {
   proved require bound.char_count() > width
   claim every text: Text { is_bounded_alike(text, bound, result, width) }
 
-  next = bound.first_chars(width) + "\x01"
+  next = first_storable_after(bound.first_chars(width))
   prove every text: Text { is_bounded_alike(text, bound, next, width) } by {
     long_bounds_compare_alike(text, bound, next, width)
   }

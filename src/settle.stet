@@ -1,6 +1,6 @@
 // Cuts a screen down to the tests that a table's columns have to answer.
 
-import ./columns { Column, Kind, Table, fits_column, fits_table }
+import ./columns { Column, Kind, Table, first_storable_after, fits_column, fits_table }
 import ./condition { Condition, can_give, holds, mentions }
 import ./simplify { simplify }
 import ./value { PartialRecord, Record, Test, Value, passes }
@@ -90,7 +90,7 @@ fn next_storable(bound: Str) -> Text {
   claim every text: Text { text.has(0) or (text < result) == (text < bound) }
 
   at = bound.find(0) else return bound
-  next = bound[..at] + "\x01"
+  next = first_storable_after(bound[..at])
   prove every text: Text { text.has(0) or (text < next) == (text < bound) } by {
     only_nul_lies_between(text, bound, at)
   }
