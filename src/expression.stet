@@ -42,7 +42,7 @@ pub fn Expression.rechecked(self) -> Expression {
 
 pub fn disjunction(take parts: List<Expression>) -> Expression fails NestedTooDeeply {
   if parts.is_empty() { return Expression("0") }
-  bracketed(bundled(distinct(parts), " OR "), " OR ")
+  bracketed(bundled(distinct_expressions(parts), " OR "), " OR ")
 }
 
 // To search an index for each alternative of one part, SQLite copies all the other parts into each
@@ -51,7 +51,7 @@ pub fn disjunction(take parts: List<Expression>) -> Expression fails NestedTooDe
 pub fn conjunction(take parts: List<Expression>) -> Expression fails NestedTooDeeply {
   if parts.is_empty() { return Expression("1") }
 
-  parts = distinct(parts)
+  parts = distinct_expressions(parts)
   parts.sort_by(part => (part.is_negation, part.tests))
   var planned = List<Expression>(), others = List<Expression>()
   for part in take parts {
@@ -64,7 +64,7 @@ pub fn conjunction(take parts: List<Expression>) -> Expression fails NestedTooDe
 
 // Tests of different texts can be the same once they're cut to a width, and SQLite would search for
 // each of them.
-fn distinct(parts: [Expression]) -> List<Expression> { Set.of(parts).keys() }
+fn distinct_expressions(parts: [Expression]) -> List<Expression> { Set.of(parts).keys() }
 
 fn Expression.hidden_from_planner(self) -> Expression {
   Expression { ..self, sql: if @levels == 0 { "({@sql}) IS 1" } else { "{@sql} IS 1" } }

@@ -81,13 +81,13 @@ pub fn filter_for(condition: Condition, table: Table, is_negated: Bool = false) 
         }
       }
 
-      grouped((condition is :any_of(_)) != is_negated, filters)
+      group_of_filters((condition is :any_of(_)) != is_negated, filters)
     }
   }
 }
 
 // Leaves out the parts that every row passes.
-fn grouped(is_any: Bool, take parts: List<Filter>) -> Filter {
+fn group_of_filters(is_any: Bool, take parts: List<Filter>) -> Filter {
   claim every table: Table, record: Record {
     selects(result, table, record)
       == if is_any {

@@ -55,7 +55,8 @@ fn gather(parts: [Filter], is_negated: Bool) -> Gathering {
     }
   }
 
-  groups = with_rare_sets_spread(combinations).group_by(combination => outline(combination))
+  groups =
+    with_rare_sets_spread(combinations).group_by(combination => without_exact_values(combination))
 
   // It's only worth doing if many parts give way to fewer lookups.
   if replaced.size <= max(max_plain_alternatives, groups.size) { return Gathering {} }
@@ -69,7 +70,7 @@ fn gather(parts: [Filter], is_negated: Bool) -> Gathering {
 }
 
 // Combinations can share a lookup if they differ only in their exact values.
-fn outline(combination: Combination) -> Combination {
+fn without_exact_values(combination: Combination) -> Combination {
   combination.map(choice => if choice.wanted is :exactly(_) {
     Choice { field: choice.field, wanted: :exactly(none) }
   } else {

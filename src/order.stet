@@ -39,7 +39,7 @@ pub fn ranks_of(parts: [Condition]) -> List<Int> {
 // Returns -1, 0 or 1. It stops at the first difference, so it reads no more of a large condition
 // than there is of a small one.
 fn compare(a: Condition, b: Condition) -> Int {
-  order = compare_keys(outline(a), outline(b))
+  order = compare_keys(top_level_key(a), top_level_key(b))
   if order != 0 { return order }
 
   match (a, b) {
@@ -57,7 +57,7 @@ fn compare(a: Condition, b: Condition) -> Int {
   }
 }
 
-fn outline(condition: Condition) -> (Int, Int, Str) {
+fn top_level_key(condition: Condition) -> (Int, Int, Str) {
   match condition {
     :field(name, _) => (0, 0, name)
     :negated(_) => (1, 0, "")

@@ -61,8 +61,8 @@ fn simplified(condition: Condition, is_negated: Bool) -> Condition {
   match condition {
     :field(field, test) => from_atom(Atom { field, test, is_negated })
     :negated(inner) => simplified(inner, not is_negated)
-    :all_of(parts) => grouped(is_negated, parts, is_negated)
-    :any_of(parts) => grouped(not is_negated, parts, is_negated)
+    :all_of(parts) => simplified_group(is_negated, parts, is_negated)
+    :any_of(parts) => simplified_group(not is_negated, parts, is_negated)
   }
 }
 
@@ -84,7 +84,7 @@ fn from_atom(atom: Atom) -> Condition {
   if atom.is_negated { :negated(plain) } else { plain }
 }
 
-fn grouped(is_any: Bool, parts: [Condition], are_negated: Bool) -> Condition {
+fn simplified_group(is_any: Bool, parts: [Condition], are_negated: Bool) -> Condition {
   claim every record: Record {
     (holds(result, record) != is_any) == all_differ(parts, is_any != are_negated, record)
   }
@@ -228,7 +228,7 @@ fn Group.finish(take self) -> Condition {
 
   Group { is_any, atoms, subgroups: nested } = take self
   spec given = nested
-  subgroups = distinct(nested)
+  subgroups = distinct_conditions(nested)
   prove every record: Record {
     all_differ(subgroups, is_any, record) == all_differ(given, is_any, record)
   } by {
@@ -291,7 +291,7 @@ fn from_parts(is_any: Bool, take parts: List<Condition>) -> Condition {
 }
 
 // This runs at every level of nesting, so it mustn't copy or print a whole part.
-fn distinct(take parts: List<Condition>) -> List<Condition> {
+fn distinct_conditions(take parts: List<Condition>) -> List<Condition> {
   claim every part in result {
     any given in old parts { identical(part, given) }
   }

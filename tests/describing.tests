@@ -63,7 +63,7 @@ test "a bad column name leaves the width as it was" {
 // This only compiles while `describe` has just the one failure.
 fn describe_town(edit table: Table) fails InvalidColumnName { table.describe("town", town) }
 
-test "a description that was written before there were widths still works" {
+test "describe sets no width, and its caller needn't handle InvalidWidth" {
   var table = Table()
   describe_town(edit table)
   expect table.columns.has("town") and table.widths.is_empty()
