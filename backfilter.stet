@@ -7,7 +7,7 @@ import ./src/clause
 import ./src/columns
 import ./src/condition { mentions }
 import ./src/expression
-import ./src/joining {
+import ./src/lemmas/joined_texts {
   can_join_all, halves_join_alike, is_text_or_missing, joined_text, splits_alike, text_of,
 }
 import ./src/mapping as mappings

@@ -9,7 +9,7 @@
 // 4. The exception is where a part is itself a recoded join. The recoding turns one text into many,
 //    which are all split again. So the set stays whole, and pays for every split.
 
-import ./seam { Seam }
+import ./join_splits { JoinSplits }
 import ./source { Source, is_joined }
 import ./value { Test, Value, passes }
 
@@ -20,8 +20,8 @@ pub fn Allowance.new(join: Source, max_splits: Size) -> Allowance {
 }
 
 // Returns the `max_splits` for the joins inside, once these splits are paid for.
-pub fn Allowance.share_after(self, seam: Seam) -> Size {
-  spent = if @is_per_text { seam.most_for_one_text } else { seam.splits.size }
+pub fn Allowance.share_after(self, across: JoinSplits) -> Size {
+  spent = if @is_per_text { across.most_for_one_text } else { across.splits.size }
   @max_splits / (spent + 1)
 }
 

@@ -11,7 +11,7 @@ test "a set goes back in subsets that split alike, and each pays for one text" {
   expect allowance.subsets(source, one_of(["x y z", "x y", "u v w"])) is some(subsets)
     and subsets == [short, long]
   expect allowance.subsets(source, short) is none
-  expect allowance.share_after(Seam.of(long, " ", 60)) == 20
+  expect allowance.share_after(JoinSplits.of(long, " ", 60)) == 20
 }
 
 test "a set stays whole and pays for every split if a part is a recoded join" {
@@ -19,5 +19,5 @@ test "a set stays whole and pays for every split if a part is a recoded join" {
   allowance = Allowance(source, 60)
   texts = one_of(["x y z", "x y", "u v w"])
   expect allowance.subsets(source, texts) is none
-  expect allowance.share_after(Seam.of(texts, " ", 60)) == 10
+  expect allowance.share_after(JoinSplits.of(texts, " ", 60)) == 10
 }

@@ -6,7 +6,7 @@ import ./expression { NestedTooDeeply }
 import ./filter { Filter, filter_for }
 import ./gather { gathered }
 import ./plan { Plan }
-import ./settle { settle }
+import ./restrict { restrict_to_columns }
 import ./sqlite { translate }
 
 pub type Clause {
@@ -43,7 +43,7 @@ pub fn make_clause(plan: Plan, table: Table) -> Clause fails NestedTooDeeply {
 
 // The filter that the plan's clause spells out in SQL. proved.stet's claims are about this.
 pub fn clause_filter(plan: Plan, table: Table) -> Filter {
-  filter_for(settle(plan.screen, table), table)
+  filter_for(restrict_to_columns(plan.screen, table), table)
 }
 
 // Gathering can add levels, and that mustn't get a clause refused.

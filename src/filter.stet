@@ -3,7 +3,7 @@
 import ./atom { Atom, allows, atom_holds }
 import ./columns { Table, Width, fills, first_storable_after, held }
 import ./condition { Condition, holds, mentions }
-import ./cutting {
+import ./lemmas/cut_texts {
   compares_alike_when_cut, cutting_keeps_comparisons, is_bounded_alike, long_bounds_compare_alike,
 }
 import ./order { value_key }

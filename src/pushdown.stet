@@ -4,7 +4,7 @@ import ./allowance { Allowance }
 import ./condition { Condition, both, either, holds }
 import ./pattern { Split }
 import ./scale { Scale, preimage }
-import ./seam { Seam, is_left_enough, is_right_enough }
+import ./join_splits { JoinSplits, is_left_enough, is_right_enough }
 import ./source {
   Source, can_join, can_scale, has_no_join, is_convertible, joined_value, recoded_value,
   scaled_value, value_of,
@@ -107,8 +107,8 @@ fn push_join(
     }
   }
 
-  seam = Seam.of(test, separator, allowance.max_splits)
-  max_splits = allowance.share_after(seam)
+  across = JoinSplits.of(test, separator, allowance.max_splits)
+  max_splits = allowance.share_after(across)
 
   // Where one side is missing, the joined text is just the other.
   on_left = push_test(left, test, lean, max_splits)
@@ -118,8 +118,8 @@ fn push_join(
     if is_right_enough(test) { on_right } else { both(absence(left), on_right) },
   )
 
-  if lean is :narrow and not seam.is_exact { return on_one_side }
-  either(push_splits(left, right, seam.splits, lean, max_splits), on_one_side)
+  if lean is :narrow and not across.is_exact { return on_one_side }
+  either(push_splits(left, right, across.splits, lean, max_splits), on_one_side)
 }
 
 fn push_splits(

@@ -54,7 +54,7 @@ fn is_listed(columns: [Column], rows: [Row]) -> Text {
 }
 
 fn column_of(field: Str, table: Table) -> Column {
-  table.columns.get(field) else panic("settle leaves no field without a column")
+  table.columns.get(field) else panic("restrict_to_columns leaves no field without a column")
 }
 
 fn comparison(column: Column, test: Test) -> Text {

@@ -1,6 +1,6 @@
 // Lemmas on how texts compare once they're cut to a width.
 
-import ./columns { Width }
+import ../columns { Width }
 
 // A text that's shorter than the width is kept whole. As a prefix or a bound, the wanted text gives
 // the same answer for it whether or not it's cut. And the short text can't contain or end with a

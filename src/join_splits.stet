@@ -5,7 +5,7 @@ import ./source { can_join, joined_value }
 import ./value { Test, Value, passes }
 
 // Joined text can only pass if both sides pass one of the splits, or one side is enough alone.
-pub data Seam {
+pub data JoinSplits {
   splits: List<Split>,
   // If this is false, sides may pass a split although their joined text fails the test.
   is_exact: Bool,
@@ -21,9 +21,9 @@ pub fn is_left_enough(test: Test) -> Bool {
 // Text that passes still does, whatever is added before it.
 pub fn is_right_enough(test: Test) -> Bool { test is :ends_with(_) | :contains(_) }
 
-// No text is split in more than `max_splits` ways. If it would take more, the seam lets everything
-// in.
-pub fn Seam.of(test: Test, separator: Str, max_splits: Size) -> Seam {
+// No text is split in more than `max_splits` ways. If it would take more, the result has one split
+// that lets everything in.
+pub fn JoinSplits.of(test: Test, separator: Str, max_splits: Size) -> JoinSplits {
   claim every head: Text, tail: Text { describes(result, test, head, separator, tail) }
 
   found = match test {
@@ -41,49 +41,49 @@ pub fn Seam.of(test: Test, separator: Str, max_splits: Size) -> Seam {
     :present | :between(_, _) | :sorts_before(_) => none
   }
 
-  found else Seam {
+  found else JoinSplits {
     splits: [Split { left: :present, right: :present }],
     is_exact: false,
     most_for_one_text: 0,
   }
 }
 
-fn for_pattern(pattern: Pattern, separator: Str, max_splits: Size) -> Seam? {
-  claim if result is some(seam) {
+fn for_pattern(pattern: Pattern, separator: Str, max_splits: Size) -> JoinSplits? {
+  claim if result is some(across) {
     every head: Text, tail: Text {
       is_found(pattern, head.bytes + separator + tail)
-        == (any_split_passes(seam.splits, head, tail) or is_on_one_side(pattern, head, tail))
+        == (any_split_passes(across.splits, head, tail) or is_on_one_side(pattern, head, tail))
     }
   }
 
   splits = try pattern.splits(separator, max_splits)
-  Seam { most_for_one_text: splits.size, splits, is_exact: true }
+  JoinSplits { most_for_one_text: splits.size, splits, is_exact: true }
 }
 
-fn for_values(values: [Value], separator: Str, max_splits: Size) -> Seam? {
-  claim if result is some(seam) {
+fn for_values(values: [Value], separator: Str, max_splits: Size) -> JoinSplits? {
+  claim if result is some(across) {
     every head: Text, tail: Text {
-      any_split_passes(seam.splits, head, tail) == has_text(values, head.bytes + separator + tail)
+      any_split_passes(across.splits, head, tail) == has_text(values, head.bytes + separator + tail)
     }
   }
 
-  var seam = Seam { splits: [], is_exact: true, most_for_one_text: 0 }
+  var across = JoinSplits { splits: [], is_exact: true, most_for_one_text: 0 }
   for value in values {
     :text(text) = value else continue
     splits = try Pattern { text, is_at_start: true, is_at_end: true }.splits(separator, max_splits)
-    seam.most_for_one_text = max(seam.most_for_one_text, splits.size)
-    seam.splits.append(splits)
+    across.most_for_one_text = max(across.most_for_one_text, splits.size)
+    across.splits.append(splits)
   }
 
-  seam
+  across
 }
 
 // A left side that sorts before the bound can only be carried past it if it's the bound's prefix.
-fn for_bound(bound: Str, max_splits: Size) -> Seam? {
-  claim if result is some(seam) {
-    not seam.is_exact and every head: Text, tail: Text {
+fn for_bound(bound: Str, max_splits: Size) -> JoinSplits? {
+  claim if result is some(across) {
+    not across.is_exact and every head: Text, tail: Text {
       if head.size < bound.size and bound.starts_with(head) {
-        any_split_passes(seam.splits, head, tail)
+        any_split_passes(across.splits, head, tail)
       }
     }
   }
@@ -91,7 +91,7 @@ fn for_bound(bound: Str, max_splits: Size) -> Seam? {
   if bound.char_count() > max_splits { return none }
 
   split = Split { left: :one_of(proper_prefixes(bound)), right: :present }
-  Seam { splits: [split], is_exact: false, most_for_one_text: 1 }
+  JoinSplits { splits: [split], is_exact: false, most_for_one_text: 1 }
 }
 
 fn proper_prefixes(text: Str) -> Set<Value> {
@@ -111,18 +111,24 @@ spec fn has_text(values: [Value], bytes: [u8]) -> Bool {
   any value in values { value is :text(text) and text.bytes == bytes }
 }
 
-pub spec fn describes(seam: Seam, test: Test, head: Text, separator: Str, tail: Text) -> Bool {
+pub spec fn describes(
+  across: JoinSplits,
+  test: Test,
+  head: Text,
+  separator: Str,
+  tail: Text,
+) -> Bool {
   (left, right) = (Value.text(head), Value.text(tail))
   truth = passes(test, joined_value(left, separator, right))
   is_one_enough =
     is_left_enough(test) and passes(test, left) or is_right_enough(test) and passes(test, right)
-  is_across = any_split_passes(seam.splits, head, tail)
+  is_across = any_split_passes(across.splits, head, tail)
 
   if not can_join(left, separator, right) { return true }
   if truth {
     is_one_enough or is_across
   } else {
-    not is_one_enough and not (seam.is_exact and is_across)
+    not is_one_enough and not (across.is_exact and is_across)
   }
 }
 

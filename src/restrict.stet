@@ -1,4 +1,4 @@
-// Cuts a screen down to the tests that a table's columns have to answer.
+// Restricts a screen to the tests that a table's columns have to answer.
 
 import ./columns { Column, Kind, Table, first_storable_after, fits_column, fits_table }
 import ./condition { Condition, can_give, holds, mentions }
@@ -7,7 +7,7 @@ import ./value { PartialRecord, Record, Test, Value, passes }
 
 // In the result, each test is of a field that has a column, and asks about that column's kind. No
 // text has NUL.
-pub fn settle(screen: Condition, table: Table) -> Condition {
+pub fn restrict_to_columns(screen: Condition, table: Table) -> Condition {
   claim every row: PartialRecord {
     if is_row(row, table, screen) { holds(result, row.record) == can_give(screen, true, row) }
   }
@@ -16,7 +16,7 @@ pub fn settle(screen: Condition, table: Table) -> Condition {
     if mentions(result, name) { table.columns.has(name) and mentions(screen, name) }
   }
 
-  simplify(settled(screen, table, helpful: true))
+  simplify(restricted(screen, table, helpful: true))
 }
 
 // The record fits the table. Of the condition's fields, just those without a column are hidden.
@@ -27,7 +27,7 @@ pub spec fn is_row(row: PartialRecord, table: Table, condition: Condition) -> Bo
 }
 
 // A test of a field without a column gives the `helpful` answer, which lets the row pass.
-fn settled(condition: Condition, table: Table, helpful: Bool) -> Condition {
+fn restricted(condition: Condition, table: Table, helpful: Bool) -> Condition {
   claim every row: PartialRecord {
     if is_row(row, table, condition) {
       (holds(result, row.record) == helpful) == can_give(condition, helpful, row)
@@ -41,15 +41,15 @@ fn settled(condition: Condition, table: Table, helpful: Bool) -> Condition {
   match condition {
     :field(name, test) => {
       column = table.columns.get(name) else return Condition.constant(helpful)
-      settled_test(name, test, column)
+      restricted_test(name, test, column)
     }
-    :negated(inner) => :negated(settled(inner, table, not helpful))
-    :all_of(parts) => :all_of(parts.map(part => settled(part, table, helpful)))
-    :any_of(parts) => :any_of(parts.map(part => settled(part, table, helpful)))
+    :negated(inner) => :negated(restricted(inner, table, not helpful))
+    :all_of(parts) => :all_of(parts.map(part => restricted(part, table, helpful)))
+    :any_of(parts) => :any_of(parts.map(part => restricted(part, table, helpful)))
   }
 }
 
-fn settled_test(name: Str, test: Test, column: Column) -> Condition {
+fn restricted_test(name: Str, test: Test, column: Column) -> Condition {
   claim every record: Record {
     if fits_column(record.get(name), column) {
       holds(result, record) == passes(test, record.get(name))

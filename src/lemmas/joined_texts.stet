@@ -1,8 +1,8 @@
 // What it means to join a list of sources from left to right. `join` builds a balanced tree of
 // pairs instead, and its claims say that the two agree.
 
-import ./source { Source, is_convertible, longest_text, value_of }
-import ./value { Record }
+import ../source { Source, is_convertible, longest_text, value_of }
+import ../value { Record }
 
 // The parts' texts in order, with the separator between them. It's none if every part is missing.
 pub spec fn joined_text(parts: [Source], separator: Str, record: Record) -> [u8]? {
