@@ -23,7 +23,8 @@ pub type Batch { columns: List<List<Value?>>, row_count: Size }
 
 // Rows that have a common value go together, so that an index isn't searched for it again and
 // again. Any other stays alone, since an index on several columns can then go straight to it.
-pub fn batches_of(rows: Set<Row>) -> List<Batch> {
+// No row may be given twice, since `passes_other_rows` goes by their number.
+pub fn batches_of(rows: [Row]) -> List<Batch> {
   var counts = Map<(Int, Value?), Int>()
   for row in rows {
     for at, value in row { counts.increment((at, value)) }

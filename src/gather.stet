@@ -108,13 +108,13 @@ fn with_rare_sets_spread(take combinations: List<Combination>) -> List<Combinati
 
 // Stands for combinations that differ only in their exact values. A row meets one of those if it
 // meets all the `common_choices`, and the columns of the `fields` hold one of the `rows`.
-type Lookup { common_choices: List<Choice>, fields: List<Text>, rows: Set<Row> }
+type Lookup { common_choices: List<Choice>, fields: List<Text>, rows: List<Row> }
 
 fn Lookup.new(alike: [Combination]) -> Lookup {
   Lookup {
     common_choices: alike[0].filter(choice => choice.wanted is not :exactly(_)),
     fields: alike[0].filter(choice => choice.wanted is :exactly(_)).map(choice => choice.field),
-    rows: Set.of(alike.map(combination => exact_values(combination))),
+    rows: Set.of(alike.map(combination => exact_values(combination))).keys(),
   }
 }
 
@@ -129,24 +129,26 @@ fn exact_values(combination: Combination) -> Row {
 
 // Passes a row that meets one of the combinations. An index can serve the batches. It can't serve
 // a listing, but that's exact, and takes just one step for each row.
-fn Lookup.filter(self) -> Filter {
+fn Lookup.filter(take self) -> Filter {
   batches = batches_of(@rows)
   is_wrong_unlisted = batches.any(batch => batch.passes_other_rows())
   is_slow_unlisted = batches.size > max_unlisted_batches
 
   var parts = @common_choices.map(choice => choice.filter())
-  if is_wrong_unlisted or is_slow_unlisted { parts.push(@listing(is_negated: false)) }
+  if is_wrong_unlisted or is_slow_unlisted {
+    parts.push(:listed(Listing { fields: @fields, rows: take @rows, is_negated: false }))
+  }
+
   parts.push(:any_of(batches.map(batch => batch.filter(@fields))))
   :all_of(parts)
 }
 
 // Passes a row that meets none of the combinations. No index serves that, so it has no batches.
-fn Lookup.negated_filter(self) -> Filter {
+fn Lookup.negated_filter(take self) -> Filter {
   var parts = @common_choices.map(choice => choice.filter(is_negated: true))
-  if not @fields.is_empty() { parts.push(@listing(is_negated: true)) }
-  :any_of(parts)
-}
+  if not @fields.is_empty() {
+    parts.push(:listed(Listing { fields: @fields, rows: take @rows, is_negated: true }))
+  }
 
-fn Lookup.listing(self, is_negated: Bool) -> Filter {
-  :listed(Listing { fields: @fields, rows: @rows.keys(), is_negated })
+  :any_of(parts)
 }
