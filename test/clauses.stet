@@ -3,9 +3,11 @@
 import backfilter {
   Column, Condition, ConversionError, Kind, Mapping, Record, Table, field, rewrite, stored,
 }
-import /tests/support/database { Database, Row, check, numbers_and_null, record_of, texts_and_null }
+import /tests/support/database {
+  Database, Row, check, exact_sql, numbers_and_null, record_of, texts_and_null,
+}
 import /tests/support/parcels { clause_for, parcel_table, plan_for, sql_for }
-import /tests/support/tables { exact_sql, table_of }
+import /tests/support/tables { table_of }
 
 fn main() {
   rounded_range()

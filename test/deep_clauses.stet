@@ -5,8 +5,8 @@ import backfilter {
   Condition, Mapping, NestedTooDeeply, Record, Source, Table, Value, field, join, rewrite, stored,
   where_clause,
 }
-import /tests/support/database { Database, check, declarations, numbers_and_null }
-import /tests/support/tables { exact_sql, keeping_fields_of, narrowed, table_of }
+import /tests/support/database { Database, check, declarations, exact_sql, numbers_and_null }
+import /tests/support/tables { keeping_fields_of, narrowed, table_of }
 
 const most_levels = 30
 const spare_brackets = 8

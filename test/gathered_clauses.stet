@@ -1,9 +1,9 @@
 // Has SQLite run small examples of sets that are gathered into lookups.
 
 import backfilter { Condition, Mapping, join, rewrite, stored }
-import /tests/support/database { Database, check }
+import /tests/support/database { Database, check, exact_sql }
 import /tests/support/depots { is_among }
-import /tests/support/tables { exact_sql, table_of }
+import /tests/support/tables { table_of }
 
 fn main() {
   rows_that_look_alike()

@@ -1,9 +1,9 @@
 // Has SQLite run clauses on tables that have compound indexes and statistics.
 
 import backfilter { Column, Condition, Kind, Value, field }
-import /tests/support/database { Database, Row, check }
+import /tests/support/database { Database, Row, check, exact_sql }
 import /tests/support/parcels { clause_for, plan_for }
-import /tests/support/tables { exact_sql, table_of }
+import /tests/support/tables { table_of }
 
 const id = field("id")
 const in_york = field("city").equals(:text("York"))

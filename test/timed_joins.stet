@@ -2,9 +2,8 @@
 // join, whatever the other parts are, and whatever the indexes.
 
 import backfilter { Record, Source, Value, field, join, rewrite, stored }
-import /tests/support/database { record_of }
+import /tests/support/database { exact_sql, record_of }
 import /tests/support/depots { depot_database, depot_fields, depot_mapping, depot_table }
-import /tests/support/tables { exact_sql }
 
 const row_count = 100_000
 const wanted_count = 3000

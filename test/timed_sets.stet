@@ -1,8 +1,8 @@
 // Times SQLite on a set of 3,000 references, in a million rows, with each choice of indexes.
 
 import backfilter { rewrite }
+import /tests/support/database { exact_sql }
 import /tests/support/depots { depot_mapping, depot_table, is_among, million_rows, wanted_serials }
-import /tests/support/tables { exact_sql }
 
 const index_choices: List<List<Text>> = [["depot", "serial"], ["serial", "depot"], ["depot"], []]
 

@@ -1,6 +1,6 @@
 // Runs clauses on a real SQLite table named t, which is built afresh for each call.
 
-import backfilter { Column, Record, Table, Value }
+import backfilter { Column, Plan, Record, Table, Value, where_clause }
 import codec
 import exec
 import json { Json }
@@ -95,6 +95,13 @@ pub fn Database.expect_index_search(self, sql: Str) {
   steps = @run(["EXPLAIN QUERY PLAN SELECT * FROM t WHERE {sql}"])[0]
   is_searched = steps.any(step => step.starts_with("SEARCH t") and step.contains("INDEX by_"))
   check(is_searched, "no index was searched: {sql.first_bytes(500)}")
+}
+
+// The clause has to decide alone.
+pub fn exact_sql(plan: Plan, table: Table) -> Text {
+  clause = where_clause(plan, table)
+  check(clause.is_exact, "this should decide alone: {clause.sql.first_bytes(500)}")
+  clause.sql
 }
 
 pub fn check(is_true: Bool, complaint: Str) {

@@ -1,7 +1,6 @@
 // Describes the old tables that the tests search.
 
-import backfilter { Column, Kind, Mapping, Plan, Table, where_clause }
-import ./database { check }
+import backfilter { Column, Kind, Mapping, Table }
 
 // Each field has a column of its own name. The texts come first, then the numbers and the flags.
 pub fn table_of(
@@ -16,13 +15,6 @@ pub fn table_of(
   }
 
   table
-}
-
-// The clause has to decide alone.
-pub fn exact_sql(plan: Plan, table: Table) -> Text {
-  clause = where_clause(plan, table)
-  check(clause.is_exact, "this should decide alone: {clause.sql.first_bytes(500)}")
-  clause.sql
 }
 
 // The field's column holds just the start of its text.
