@@ -25,16 +25,9 @@ pub fn Allowance.share_after(self, across: JoinSplits) -> Size {
   @max_splits / (spent + 1)
 }
 
-// Returns the tests to push back in place of a set, or none if the test goes back whole.
-pub fn Allowance.subsets(self, join: Source, test: Test) -> List<Test>? {
-  claim if result is some(subsets) {
-    every found: Value? {
-      (any subset in subsets { passes(subset, found) }) == passes(test, found)
-    }
-  }
-
-  :one_of(values) = test else return none
-  if @is_per_text and values.size > 1 { subsets_that_split_alike(join, values) } else { none }
+// Returns false if the set goes back whole.
+pub fn Allowance.needs_subsets(self, values: Set<Value>) -> Bool {
+  @is_per_text and values.size > 1
 }
 
 fn recodes_a_join(source: Source) -> Bool {
@@ -48,7 +41,7 @@ fn recodes_a_join(source: Source) -> Bool {
 
 // Texts can go together if they have each separator in equally many places, since they then spend
 // the same at every level of the join.
-fn subsets_that_split_alike(source: Source, values: Set<Value>) -> List<Test> {
+pub fn subsets_that_split_alike(source: Source, values: Set<Value>) -> List<Test> {
   claim every found: Value? {
     (any test in result { passes(test, found) }) == passes(:one_of(values), found)
   }

@@ -1,6 +1,6 @@
 // Pushes one test backward through a source, to get a condition on the old record.
 
-import ./allowance { Allowance }
+import ./allowance { Allowance, subsets_that_split_alike }
 import ./condition { Condition, both, either, holds }
 import ./pattern { Split }
 import ./scale { Scale, preimage }
@@ -66,8 +66,10 @@ pub fn push_test(source: Source, test: Test, lean: Lean, max_splits: Size) -> Co
           later = push_join(left, separator, right, :sorts_from(bound), lean.opposite(), allowance)
           both(presence(source), :negated(later))
         }
-        _ if allowance.subsets(source, test) is some(subsets) =>
+        :one_of(values) if allowance.needs_subsets(values) => {
+          subsets = subsets_that_split_alike(source, values)
           :any_of(subsets.map(subset => push_join(left, separator, right, subset, lean, allowance)))
+        }
         else => push_join(left, separator, right, test, lean, allowance)
       }
     }
